@@ -1,0 +1,33 @@
+# Notes
+
+## Open questions about the spec
+- **How large is the ordinary margin, and who sets it?** SPEC.md gives only the floor. Here it's
+  5 mm, and a deck may ask for more but never for less. If any caller could pick a small margin for
+  the whole deck, forbidding the marked function would protect nobody.
+- **Does the robot travel in a straight line?** That's assumed. A gantry whose X and Y axes run
+  independently takes a dog-leg, and has to give each leg as a move of its own.
+- **Is a height exactly at the ceiling "under" it?** Here it is: the ceiling is the highest Z that
+  the gantry may travel at.
+- **Which margin is "in force" over several items?** Each item keeps its own. So a shorter item with
+  the ordinary margin can set the height, beside a taller one whose margin was shrunk.
+- **How does a load count?** The tool and its load are one body. Its lowest point clears whatever
+  either footprint passes over, even where only the higher part would be above an item.
+
+## Rules that must always hold
+1. My tool never hits labware. A move's height is at least each item's height under its swept path,
+   plus the tool's length with whatever it carries, plus that item's margin.
+2. My robot never climbs higher than it has to. One micrometre less would break rule 1, or come
+   within the margin of the deck itself.
+3. I'm never given a height above the ceiling, or one that was clipped to fit. Such a move is
+   refused, and no other move is.
+4. No margin is ever less than half a millimetre.
+5. Shrinking the margin for one item takes no clearance from any other.
+6. If my lab's build forbids the one marked function, no margin is ever shrunk.
+7. Every move that I list gets its own answer, in order.
+
+## Other rules
+- An item that only touches the edge of the swept path is under it.
+- A move that goes nowhere still clears what's beneath the tool.
+- The deck's surface is at height 0, and always keeps the deck's own margin.
+- Footprints may overlap, as a lid's does its plate's. Each height is measured from the deck.
+- Names are compared exactly, and two items on a deck can't share one.
