@@ -2,7 +2,7 @@
 
 // A billion kilometres, in micrometres. This isn't a rule about robots: it's the largest power of
 // ten at which every sum here fits in 64 bits, and every product in 128.
-const max_length = 1_000_000_000_000_000_000
+pub const max_length = 1_000_000_000_000_000_000
 
 // A distance in micrometres.
 pub type Length = Int where 0 <= it <= max_length

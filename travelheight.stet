@@ -63,3 +63,68 @@ spec fn has_unique_names(labware: [Labware]) -> Bool {
     every j in 0..i { labware[i].name != labware[j].name }
   }
 }
+
+// The length is how far the tool reaches below the gantry's Z.
+pub data Tool { length: Length, footprint: Footprint }
+
+// A move's answer: the gantry's Z above the deck's surface, or why there isn't one.
+pub type Verdict = travel_at(Length) | refused(Refusal)
+
+// The obstacle is the item that sets the needed height, or none if the bare deck does.
+pub data Refusal { needed: Int, ceiling: Length, obstacle: Text? }
+
+Refusal is Shown {
+  fn text(self) -> Text {
+    "clearing {@obstacle else "the deck"} needs Z = {@needed} µm, but the ceiling is {@ceiling} µm"
+  }
+}
+
+// Returns the lowest safe height for a move, or refuses the move if that's above the ceiling.
+pub fn Deck.plan_move(self, tool: Tool, move: Move) -> Verdict {
+  claim @is_right_verdict(tool, move, result)
+
+  // This is the lowest that the tool's bottom may go, given the items so far.
+  var bottom: Int = @margin, obstacle: Str? = none
+  for at, item in @labware {
+    invariant @margin <= bottom <= 2 * sweep.max_length
+    invariant @clears(@labware[..at], tool, move, bottom + tool.length)
+    invariant not @clears(@labware[..at], tool, move, bottom + tool.length - 1)
+
+    above_item = item.height + @margin
+    if above_item > bottom and sweep.passes_over(tool.footprint, move, item.footprint) {
+      bottom = above_item
+      obstacle = item.name
+    }
+  }
+
+  needed = bottom + tool.length
+  if needed > @ceiling {
+    return :refused(Refusal { needed, ceiling: @ceiling, obstacle })
+  }
+
+  :travel_at(needed)
+}
+
+// The rule for a move, in the terms of SPEC.md.
+pub spec fn Deck.is_right_verdict(self, tool: Tool, move: Move, verdict: Verdict) -> Bool {
+  match verdict {
+    :travel_at(height) => @is_lowest_safe(tool, move, height) and height <= @ceiling
+    :refused(refusal) => @is_lowest_safe(tool, move, refusal.needed)
+      and refusal.needed > @ceiling
+      and refusal.ceiling == @ceiling
+  }
+}
+
+pub spec fn Deck.is_lowest_safe(self, tool: Tool, move: Move, height: Int) -> Bool {
+  @clears(@labware, tool, move, height) and not @clears(@labware, tool, move, height - 1)
+}
+
+// Whether a move at this height keeps its margin from the deck's surface, and from each of these
+// items that it passes over.
+pub spec fn Deck.clears(self, items: [Labware], tool: Tool, move: Move, height: Int) -> Bool {
+  height >= tool.length + @margin and every item in items {
+    if sweep.is_ever_over(tool.footprint, move, item.footprint) {
+      height >= item.height + tool.length + @margin
+    }
+  }
+}

@@ -28,3 +28,47 @@ test "two items can't share a name" {
   expect Deck.new(200_000, row + [in_slot(4, "plate", 1)]) fails DuplicateName { name: "plate" }
   expect "{DuplicateName { name: "plate" }}" == "two items on the deck are named plate"
 }
+
+const pipette = Tool { length: 100_000, footprint: Footprint.centered(10_000, 70_000) }
+
+// A move along the row, between the middles of two slots.
+fn along_row(from_slot: u8, to_slot: u8) -> Move {
+  Move {
+    from: Point { x: 200_000 * Int(from_slot) + 64_000, y: 43_000 },
+    to: Point { x: 200_000 * Int(to_slot) + 64_000, y: 43_000 },
+  }
+}
+
+test "a move clears the tallest item under its path, and ignores the rest" {
+  deck = Deck.new(200_000, each(row, row.reversed()))
+  expect deck.plan_move(pipette, along_row(0, 1)) == :travel_at(119_000)
+  expect deck.plan_move(pipette, along_row(1, 3)) == :travel_at(149_000)
+  expect deck.plan_move(pipette, along_row(4, 3)) == :travel_at(147_000)
+}
+
+test "a move over nothing still keeps the margin from the deck" {
+  expect Deck.new(200_000, row).plan_move(pipette, along_row(4, 5)) == :travel_at(105_000)
+  expect Deck.new(200_000, [], 8_000).plan_move(pipette, along_row(1, 3)) == :travel_at(108_000)
+}
+
+test "a move may reach the ceiling, and is refused one micrometre past it" {
+  expect Deck.new(149_000, row).plan_move(pipette, along_row(1, 3)) == :travel_at(149_000)
+  expect Deck.new(148_999, row).plan_move(pipette, along_row(1, 3))
+    == :refused(Refusal { needed: 149_000, ceiling: 148_999, obstacle: "block" })
+}
+
+test "a tool that's too long for the bare deck is refused, with no item to blame" {
+  expect Deck.new(104_999, row).plan_move(pipette, along_row(4, 5))
+    == :refused(Refusal { needed: 105_000, ceiling: 104_999, obstacle: none })
+}
+
+test "of two items that need the same height, a refusal names the one listed first" {
+  deck = Deck.new(0, [in_slot(2, "far", 44_000), in_slot(1, "near", 44_000)])
+  expect deck.plan_move(pipette, along_row(0, 3)) is :refused(refusal) and refusal.obstacle == "far"
+}
+
+test "a refusal says what's in the way" {
+  refusal = Refusal { needed: 9, ceiling: 8, obstacle: "block" }
+  expect "{refusal}" == "clearing block needs Z = 9 µm, but the ceiling is 8 µm"
+  expect "{Refusal { ..refusal, obstacle: none }}".starts_with("clearing the deck needs")
+}
