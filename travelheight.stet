@@ -64,8 +64,19 @@ spec fn has_unique_names(labware: [Labware]) -> Bool {
   }
 }
 
-// The length is how far the tool reaches below the gantry's Z.
-pub data Tool { length: Length, footprint: Footprint }
+// The length is how far the tool reaches below the gantry's Z. The load has no default, since
+// forgetting one would cause a crash.
+pub data Tool { length: Length, footprint: Footprint, load: Load? }
+
+// What a tool carries, such as tips or a plate. The overhang is how far it reaches below the tool.
+pub data Load { overhang: Length, footprint: Footprint }
+
+fn Tool.reach(self) -> Int { @length + (@load?.overhang else 0) }
+
+fn Tool.passes_over(self, move: Move, item: Labware) -> Bool {
+  sweep.passes_over(@footprint, move, item.footprint)
+    or (@load is some(load) and sweep.passes_over(load.footprint, move, item.footprint))
+}
 
 // A move's answer: the gantry's Z above the deck's surface, or why there isn't one.
 pub type Verdict = travel_at(Length) | refused(Refusal)
@@ -83,21 +94,21 @@ Refusal is Shown {
 pub fn Deck.plan_move(self, tool: Tool, move: Move) -> Verdict {
   claim @is_right_verdict(tool, move, result)
 
-  // This is the lowest that the tool's bottom may go, given the items so far.
+  // This is the lowest that the bottom of the tool or its load may go, given the items so far.
   var bottom: Int = @margin, obstacle: Str? = none
   for at, item in @labware {
     invariant @margin <= bottom <= 2 * sweep.max_length
-    invariant @clears(@labware[..at], tool, move, bottom + tool.length)
-    invariant not @clears(@labware[..at], tool, move, bottom + tool.length - 1)
+    invariant @clears(@labware[..at], tool, move, bottom + tool.reach())
+    invariant not @clears(@labware[..at], tool, move, bottom + tool.reach() - 1)
 
     above_item = item.height + @margin
-    if above_item > bottom and sweep.passes_over(tool.footprint, move, item.footprint) {
+    if above_item > bottom and tool.passes_over(move, item) {
       bottom = above_item
       obstacle = item.name
     }
   }
 
-  needed = bottom + tool.length
+  needed = bottom + tool.reach()
   if needed > @ceiling {
     return :refused(Refusal { needed, ceiling: @ceiling, obstacle })
   }
@@ -122,9 +133,17 @@ pub spec fn Deck.is_lowest_safe(self, tool: Tool, move: Move, height: Int) -> Bo
 // Whether a move at this height keeps its margin from the deck's surface, and from each of these
 // items that it passes over.
 pub spec fn Deck.clears(self, items: [Labware], tool: Tool, move: Move, height: Int) -> Bool {
-  height >= tool.length + @margin and every item in items {
-    if sweep.is_ever_over(tool.footprint, move, item.footprint) {
-      height >= item.height + tool.length + @margin
-    }
+  height >= tool.loaded_length() + @margin and every item in items {
+    if tool.sweeps(move, item) { height >= item.height + tool.loaded_length() + @margin }
   }
+}
+
+pub spec fn Tool.loaded_length(self) -> Int {
+  if @load is some(load) { @length + load.overhang } else { @length }
+}
+
+// Whether the item is under the swept path of the tool or of its load.
+pub spec fn Tool.sweeps(self, move: Move, item: Labware) -> Bool {
+  sweep.is_ever_over(@footprint, move, item.footprint)
+    or (@load is some(load) and sweep.is_ever_over(load.footprint, move, item.footprint))
 }

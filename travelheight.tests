@@ -29,7 +29,7 @@ test "two items can't share a name" {
   expect "{DuplicateName { name: "plate" }}" == "two items on the deck are named plate"
 }
 
-const pipette = Tool { length: 100_000, footprint: Footprint.centered(10_000, 70_000) }
+const pipette = Tool { length: 100_000, footprint: Footprint.centered(10_000, 70_000), load: none }
 
 // A move along the row, between the middles of two slots.
 fn along_row(from_slot: u8, to_slot: u8) -> Move {
@@ -71,4 +71,33 @@ test "a refusal says what's in the way" {
   refusal = Refusal { needed: 9, ceiling: 8, obstacle: "block" }
   expect "{refusal}" == "clearing block needs Z = 9 µm, but the ceiling is 8 µm"
   expect "{Refusal { ..refusal, obstacle: none }}".starts_with("clearing the deck needs")
+}
+
+fn carrying(overhang: Length, footprint: Footprint) -> Tool {
+  Tool { ..pipette, load: Load { overhang, footprint } }
+}
+
+test "a load adds its overhang to the tool's length" {
+  deck = Deck.new(200_000, row)
+  with_tips = carrying(50_000, Footprint.centered(5_000, 68_000))
+  expect deck.plan_move(with_tips, along_row(1, 3)) == :travel_at(199_000)
+  expect deck.plan_move(with_tips, along_row(4, 5)) == :travel_at(155_000)
+}
+
+test "a wide load clears an item that the tool alone would miss" {
+  with_tray = carrying(1_000, Footprint.centered(300_000, 80_000))
+  expect Deck.new(200_000, row).plan_move(with_tray, along_row(0, 1)) == :travel_at(150_000)
+}
+
+test "an item that only the tool passes over is cleared by the load's bottom too" {
+  with_far_load = carrying(1_000, Footprint { x: 0, y: 500_000, width: 1, depth: 1 })
+  expect Deck.new(200_000, row).plan_move(with_far_load, along_row(1, 3)) == :travel_at(150_000)
+}
+
+test "the largest lengths add up without overflow" {
+  most = sweep.max_length
+  deck = Deck.new(most, [in_slot(1, "tower", most)], most)
+  tool = Tool { ..carrying(most, pipette.footprint), length: most }
+  expect deck.plan_move(tool, along_row(0, 2))
+    == :refused(Refusal { needed: 4 * most, ceiling: most, obstacle: "tower" })
 }
