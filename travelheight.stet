@@ -90,6 +90,14 @@ Refusal is Shown {
   }
 }
 
+// Returns one verdict for each move, in order. A refused move doesn't affect the others.
+pub fn Deck.plan(self, tool: Tool, moves: [Move]) -> List<Verdict> {
+  claim result.size == moves.size
+  claim every i, move in moves { @is_right_verdict(tool, move, result[i]) }
+
+  moves.map(move => @plan_move(tool, move))
+}
+
 // Returns the lowest safe height for a move, or refuses the move if that's above the ceiling.
 pub fn Deck.plan_move(self, tool: Tool, move: Move) -> Verdict {
   claim @is_right_verdict(tool, move, result)

@@ -101,3 +101,13 @@ test "the largest lengths add up without overflow" {
   expect deck.plan_move(tool, along_row(0, 2))
     == :refused(Refusal { needed: 4 * most, ceiling: most, obstacle: "tower" })
 }
+
+test "a plan answers every move in order, even after a refusal" {
+  deck = Deck.new(148_000, row)
+  expect deck.plan(pipette, []).is_empty()
+  expect deck.plan(pipette, [along_row(0, 1), along_row(1, 3), along_row(3, 4)]) == [
+    :travel_at(119_000),
+    :refused(Refusal { needed: 149_000, ceiling: 148_000, obstacle: "block" }),
+    :travel_at(147_000),
+  ]
+}
