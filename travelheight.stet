@@ -18,6 +18,9 @@ pub type Footprint = sweep.Footprint
 // The clearance that's kept above labware, unless a deck asks for more.
 pub const standard_margin = 5_000
 
+// No margin can be shrunk below this.
+pub const margin_floor = 500
+
 pub type Margin = Length where it >= standard_margin
 
 // The height is that of the item's highest point, measured from the deck's surface.
@@ -28,7 +31,10 @@ pub type Deck {
   pub readonly ceiling: Length,
   pub readonly labware: List<Labware>,
   pub readonly margin: Margin,
+  shrunk_margins: Map<Text, Length>,
 }
+  // The floor is written out, so that editing the constant can't lower it unnoticed.
+  claim every _, shrunk in @shrunk_margins { 500 <= shrunk <= @margin }
 
 pub data DuplicateName { name: Text }
 
@@ -44,6 +50,10 @@ pub fn Deck.new(ceiling: Length, labware: [Labware], margin: Margin = standard_m
     result.ceiling == ceiling and result.labware == labware and result.margin == margin
   }
 
+  claim if succeeds {
+    every name: Text { result.margin_for(name) == margin }
+  }
+
   var names = Set<Text>()
   for at, item in labware {
     invariant has_unique_names(labware[..at])
@@ -55,13 +65,51 @@ pub fn Deck.new(ceiling: Length, labware: [Labware], margin: Margin = standard_m
     names.add(item.name)
   }
 
-  Deck { ceiling, labware: copy labware, margin }
+  Deck { ceiling, labware: copy labware, margin, shrunk_margins: Map() }
 }
 
 spec fn has_unique_names(labware: [Labware]) -> Bool {
   every i in 0..labware.size {
     every j in 0..i { labware[i].name != labware[j].name }
   }
+}
+
+// The margin in force above the named item, which is the deck's own unless it has been shrunk.
+pub fn Deck.margin_for(self, name: Str) -> Length {
+  claim 500 <= result <= @margin
+
+  @shrunk_margins.get(name) else @margin
+}
+
+pub type ShrinkError = unknown_labware(Text) | below_floor | above_deck_margin
+
+ShrinkError is Shown {
+  fn text(self) -> Text {
+    match self {
+      :unknown_labware(name) => "no item on the deck is named {name}"
+      :below_floor => "a margin can't be less than {margin_floor} µm"
+      :above_deck_margin => "a shrunk margin can't be more than the deck's own"
+    }
+  }
+}
+
+// Sets a smaller margin above one item, for when it's too tall to clear otherwise. This is the only
+// way to get less than the standard margin, so that a lab can forbid it by name. Keep it so: a
+// second way would get round every lab's ban.
+pub restricted fn Deck.shrink_margin(edit self, name: Str, margin: Int) fails ShrinkError {
+  weakens "The tool may pass as close as 0.5 mm above this labware, so a small error in its height or seating can cause a crash."
+  claim succeeds == (500 <= margin <= @margin and any item in @labware { item.name == name })
+  claim if succeeds { @margin_for(name) == margin } else { identical(self, old self) }
+  claim every other: Text {
+    other == name or @margin_for(other) == (old self).margin_for(other)
+  }
+
+  claim @ceiling == old @ceiling and @labware == old @labware and @margin == old @margin
+
+  if not @labware.any(item => item.name == name) { fail :unknown_labware(name) }
+  if margin < margin_floor { fail :below_floor }
+  if margin > @margin { fail :above_deck_margin }
+  @shrunk_margins[name] = margin
 }
 
 // The length is how far the tool reaches below the gantry's Z. The load has no default, since
@@ -109,8 +157,9 @@ pub fn Deck.plan_move(self, tool: Tool, move: Move) -> Verdict {
     invariant @clears(@labware[..at], tool, move, bottom + tool.reach())
     invariant not @clears(@labware[..at], tool, move, bottom + tool.reach() - 1)
 
-    above_item = item.height + @margin
-    if above_item > bottom and tool.passes_over(move, item) {
+    if not tool.passes_over(move, item) { continue }
+    above_item = item.height + @margin_for(item.name)
+    if above_item > bottom {
       bottom = above_item
       obstacle = item.name
     }
@@ -142,7 +191,9 @@ pub spec fn Deck.is_lowest_safe(self, tool: Tool, move: Move, height: Int) -> Bo
 // items that it passes over.
 pub spec fn Deck.clears(self, items: [Labware], tool: Tool, move: Move, height: Int) -> Bool {
   height >= tool.loaded_length() + @margin and every item in items {
-    if tool.sweeps(move, item) { height >= item.height + tool.loaded_length() + @margin }
+    if tool.sweeps(move, item) {
+      height >= item.height + tool.loaded_length() + @margin_for(item.name)
+    }
   }
 }
 

@@ -111,3 +111,43 @@ test "a plan answers every move in order, even after a refusal" {
     :travel_at(147_000),
   ]
 }
+
+test "shrinking a block's margin lets a refused move through" {
+  var deck = Deck.new(145_000, row)
+  expect deck.plan_move(pipette, along_row(1, 2)) is :refused(_)
+  deck.shrink_margin("block", 1_000)
+  expect deck.plan_move(pipette, along_row(1, 2)) == :travel_at(145_000)
+}
+
+test "a shorter item keeps its whole margin, beside a taller one whose margin is shrunk" {
+  var deck = Deck.new(145_000, row)
+  deck.shrink_margin("block", 500)
+  expect deck.plan_move(pipette, along_row(1, 3))
+    == :refused(Refusal { needed: 147_000, ceiling: 145_000, obstacle: "reservoir" })
+}
+
+test "the deck's surface keeps its whole margin, under a thin item whose margin is shrunk" {
+  var deck = Deck.new(200_000, [in_slot(1, "mat", 1_000)])
+  deck.shrink_margin("mat", 500)
+  expect deck.plan_move(pipette, along_row(1, 1)) == :travel_at(105_000)
+}
+
+test "a margin below the floor, above the deck's or for no item is refused, and changes nothing" {
+  var deck = Deck.new(200_000, row)
+  deck.shrink_margin("block", 500)
+  expect deck.shrink_margin("block", each(499, 0, -1, Int.min_value())) fails :below_floor
+  expect deck.shrink_margin("block", 5_001) fails :above_deck_margin
+  expect deck.shrink_margin("Block", 1_000) fails :unknown_labware("Block")
+  expect deck.margin_for("block") == 500
+}
+
+test "a later margin replaces an earlier one, up to the deck's own" {
+  var deck = Deck.new(200_000, row, margin: 8_000)
+  deck.shrink_margin("block", 500)
+  deck.shrink_margin("block", 8_000)
+  expect deck.plan_move(pipette, along_row(1, 2)) == :travel_at(152_000)
+}
+
+expect "{ShrinkError.below_floor}" == "a margin can't be less than 500 µm"
+expect "{ShrinkError.above_deck_margin}" == "a shrunk margin can't be more than the deck's own"
+expect "{ShrinkError.unknown_labware("lid")}" == "no item on the deck is named lid"
