@@ -1,0 +1,52 @@
+#!/bin/sh
+# Adds the package to a lab's own program, and checks that the lab's build can forbid shrinking.
+set -e
+
+package=$PWD
+lab=$(mktemp -d)
+trap 'rm -rf "$lab"' EXIT
+cd "$lab"
+mkdir src
+head -n 1 "$package/package.stet" > package.stet
+stet add "$package" lab/travelheight
+
+# Writes a program that runs the given line, and then prints the block's margin.
+write_program() {
+  cat > src/main.stet <<END
+import lab/travelheight { Deck, Footprint, Labware }
+
+fn main() {
+  footprint = Footprint { x: 0, y: 0, width: 127_760, depth: 85_480 }
+  block = Labware { name: "block", footprint, height: 44_000 }
+  var deck = Deck.new(200_000, [block])
+  $1
+  Console.print("{deck.margin_for("block")}")
+}
+END
+}
+
+expect_margin() {
+  write_program "$1"
+  stet build --dev -o program
+  test "$(./program)" = "$2"
+}
+
+expect_rejection() {
+  write_program "$1"
+  if stet build --dev -o program > build.log 2>&1; then
+    echo "this built, and shouldn't have: $1"
+    exit 1
+  fi
+  grep -F "$2" build.log || { cat build.log; exit 1; }
+}
+
+expect_margin 'deck.shrink_margin("block", 1_000)' 1000
+
+printf '\nlimits\n  nobody may use lab/travelheight.Deck.shrink_margin\n' >> package.stet
+expect_rejection 'deck.shrink_margin("block", 1_000)' 'shrink_margin, which nobody may use'
+
+# The ban leaves the rest of the package usable, and there's no way round it.
+expect_margin 'deck = Deck.new(200_000, deck.labware, margin: 6_000)' 6000
+expect_rejection 'deck = Deck.new(200_000, deck.labware, margin: 1_000)' 'error: literal-range'
+expect_rejection 'deck.margin = 5_000' 'error: private-field'
+expect_rejection 'deck.shrunk_margins["block"] = 1_000' 'error: private-field'
