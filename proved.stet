@@ -1,0 +1,70 @@
+// The harm that must never happen, in a lab's terms. These laws don't use the planner's own rule
+// for a move, so a slip in that rule can't hide here too.
+import ./sweep { Progress, is_over_at }
+import ./travelheight { Deck, Footprint, Labware, Length, Margin, Move, Tool }
+
+// Whatever has been shrunk, neither the tool nor its load is ever within half a millimetre of the
+// top of an item beneath it, or of the deck, and the gantry is never above its ceiling.
+pub proof fn nothing_is_hit(deck: Deck, tool: Tool, move: Move, item: Labware, at: Progress) {
+  require deck.labware.has(item)
+
+  claim if deck.plan_move(tool, move) is :travel_at(z) {
+    z <= deck.ceiling and keeps_gap(tool, move, z, item, at, 500)
+  }
+}
+
+// If nothing is shrunk, as in a lab that forbids it, that gap is at least 5 mm.
+pub proof fn an_unshrunk_deck_keeps_5_mm(
+  ceiling: Length,
+  labware: [Labware],
+  margin: Margin,
+  tool: Tool,
+  move: Move,
+  item: Labware,
+  at: Progress,
+) {
+  require labware.has(item)
+
+  claim if Deck.new(ceiling, labware, margin) returns deck {
+    if deck.plan_move(tool, move) is :travel_at(z) { keeps_gap(tool, move, z, item, at, 5_000) }
+  }
+}
+
+// Shrinking one item's margin never lets the tool come closer to any other than it was allowed
+// before.
+pub proof fn shrinking_endangers_no_other_item(
+  deck: Deck,
+  name: Str,
+  margin: Int,
+  tool: Tool,
+  move: Move,
+  item: Labware,
+  at: Progress,
+) {
+  require deck.labware.has(item), item.name != name
+
+  claim if shrunk(deck, name, margin) returns after {
+    if after.plan_move(tool, move) is :travel_at(z) {
+      keeps_gap(tool, move, z, item, at, deck.margin_for(item.name))
+    }
+  }
+}
+
+fn shrunk(deck: Deck, name: Str, margin: Int) -> Deck {
+  var after = copy deck
+  after.shrink_margin(name, margin)
+  after
+}
+
+// Whether, at this moment of a move at height z, the tool and its load are each `gap` or more above
+// whatever is beneath them.
+spec fn keeps_gap(tool: Tool, move: Move, z: Int, item: Labware, at: Progress, gap: Int) -> Bool {
+  tool_bottom = z - tool.length
+  if tool_bottom - surface_under(tool.footprint, move, item, at) < gap { return false }
+  load = tool.load else return true
+  tool_bottom - load.overhang - surface_under(load.footprint, move, item, at) >= gap
+}
+
+spec fn surface_under(footprint: Footprint, move: Move, item: Labware, at: Progress) -> Int {
+  if is_over_at(footprint, move, item.footprint, at) { item.height } else { 0 }
+}
