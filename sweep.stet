@@ -70,8 +70,6 @@ pub fn passes_over(moving: Footprint, move: Move, fixed: Footprint) -> Bool {
     if is_over_at(moving, move, fixed, at) { x.meets(y) }
   } by {
     prove x.includes(at) and y.includes(at)
-    overlaps_meet(x, y, at)
-    overlaps_meet(y, x, at)
   }
 
   x.meets(y)
@@ -122,12 +120,4 @@ spec fn later(a: Progress, b: Progress) -> Progress {
 
 spec fn Crossing.includes(self, at: Progress) -> Bool {
   @distance >= 0 and @enter * at.whole <= @distance * at.done <= @leave * at.whole
-}
-
-proof fn overlaps_meet(a: Crossing, b: Crossing, at: Progress) {
-  require at.whole > 0, 0 <= at.done <= at.whole, a.includes(at), b.includes(at)
-  claim a.is_reached() and a.starts_by_end_of(b)
-
-  mul_monotonic(a.enter * at.whole, a.distance * at.done, b.distance)
-  mul_monotonic(b.distance * at.done, b.leave * at.whole, a.distance)
 }

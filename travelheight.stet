@@ -56,7 +56,6 @@ pub fn Deck.new(ceiling: Length, labware: [Labware], margin: Margin = standard_m
 
   var names = Set<Text>()
   for at, item in labware {
-    invariant has_unique_names(labware[..at])
     invariant every name: Text {
       names.has(name) == any i in 0..at { labware[i].name == name }
     }
@@ -154,7 +153,11 @@ pub fn Deck.plan_move(self, tool: Tool, move: Move) -> Verdict {
   var bottom: Int = @margin, obstacle: Str? = none
   for at, item in @labware {
     invariant @margin <= bottom <= 2 * sweep.max_length
+
+    // It clears the items so far,
     invariant @clears(@labware[..at], tool, move, bottom + tool.reach())
+
+    // and a micrometre less wouldn't.
     invariant not @clears(@labware[..at], tool, move, bottom + tool.reach() - 1)
 
     if not tool.passes_over(move, item) { continue }
