@@ -3,8 +3,8 @@
 import ./sweep { Progress, is_over_at }
 import ./travelheight { Deck, Footprint, Labware, Length, Margin, Move, Tool }
 
-// Whatever has been shrunk, neither the tool nor its load is ever within half a millimetre of the
-// top of an item beneath it, or of the deck, and the gantry is never above its ceiling.
+// Whatever has been shrunk, neither the tool nor its load is ever less than half a millimetre above
+// an item beneath it, or above the deck, and the gantry is never above its ceiling.
 pub proof fn nothing_is_hit(deck: Deck, tool: Tool, move: Move, item: Labware, at: Progress) {
   require deck.labware.has(item)
 

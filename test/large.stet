@@ -4,7 +4,7 @@ import travelheight { Deck, Footprint, Labware, Length, Move, Point, Tool }
 const side = 32
 const pitch = 150_000
 
-// Items get taller with each row and column, so that a move has to test as many as possible.
+// Items get taller with each row and column, so the tallest on a path is the one where it starts.
 fn height_at(column: Int, row: Int) -> Length { 10_000 + row * side + column }
 
 fn middle_of(column: Int, row: Int) -> Point {
@@ -23,7 +23,7 @@ fn main() -> u8 {
     height: height_at(i % side, i / side),
   })
 
-  // Each move comes down a diagonal from its tallest item, to the first.
+  // Every move ends at the first item.
   moves = List.filled_by(100_000, i => Move {
     from: middle_of(i % side, i / side % side),
     to: middle_of(0, 0),
