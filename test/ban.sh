@@ -1,5 +1,6 @@
 #!/bin/sh
-# Adds the package to a lab's own program, and checks that the lab's build can forbid shrinking.
+# Adds the package to a lab's own program, and checks that shrinking is marked, and that the lab's
+# build can forbid it.
 set -e
 
 package=$PWD
@@ -9,8 +10,14 @@ cd "$lab"
 mkdir src
 head -n 1 "$package/package.stet" > package.stet
 stet add "$package" lab/travelheight
+cp package.stet without-limits
 
-# Writes a program that runs the given line, and then prints the block's margin.
+set_limit() {
+  { cat without-limits; printf '\nlimits\n  %s\n' "$1"; } > package.stet
+}
+
+# Writes a program that runs the given line, and then prints the block's margin. A second argument
+# adds a declaration.
 write_program() {
   cat > src/main.stet <<END
 import lab/travelheight { Deck, Footprint, Labware }
@@ -22,6 +29,8 @@ fn main() {
   $1
   Console.print("{deck.margin_for("block")}")
 }
+
+$2
 END
 }
 
@@ -31,8 +40,9 @@ expect_margin() {
   test "$(./program)" = "$2"
 }
 
+# The build has to fail with the words in the second argument. A third adds a declaration.
 expect_rejection() {
-  write_program "$1"
+  write_program "$1" "$3"
   if stet build --dev -o program > build.log 2>&1; then
     echo "this built, and shouldn't have: $1"
     exit 1
@@ -42,7 +52,17 @@ expect_rejection() {
 
 expect_margin 'deck.shrink_margin("block", 1_000)' 1000
 
-printf '\nlimits\n  nobody may use lab/travelheight.Deck.shrink_margin\n' >> package.stet
+# It's `restricted`, so a function that lists what it uses has to name it.
+expect_rejection 'prepare(edit deck)' 'but it uses `travelheight.Deck.shrink_margin`' \
+  'fn prepare(edit deck: Deck) uses nothing { deck.shrink_margin("block", 1_000) }'
+
+# Its `weakens` clause makes it an opt-out, so a lab that bans all of those needn't know its name.
+set_limit 'nobody may use other opt-outs'
+expect_rejection 'deck.shrink_margin("block", 1_000)' \
+  'opt-outs` refuses lab/travelheight/travelheight.Deck.shrink_margin'
+expect_margin '' 5000
+
+set_limit 'nobody may use lab/travelheight.Deck.shrink_margin'
 expect_rejection 'deck.shrink_margin("block", 1_000)' 'shrink_margin, which nobody may use'
 
 # The ban leaves the rest of the package usable, and there's no way round it.
