@@ -31,19 +31,20 @@ pub proof fn an_unshrunk_deck_keeps_5_mm(
 }
 
 // Shrinking one item's margin never lets the tool come closer to any other than it was allowed
-// before.
+// before. The items are told apart by position, so this holds whatever they're named.
 pub proof fn shrinking_endangers_no_other_item(
   deck: Deck,
-  name: Str,
+  chosen: Size,
+  other: Size,
   margin: Int,
   tool: Tool,
   move: Move,
-  item: Labware,
   at: Progress,
 ) {
-  require deck.labware.has(item), item.name != name
+  require chosen < deck.labware.size, other < deck.labware.size, other != chosen
 
-  claim if shrunk(deck, name, margin) returns after {
+  claim if shrunk(deck, deck.labware[chosen].name, margin) returns after {
+    item = deck.labware[other]
     if after.plan_move(tool, move) is :travel_at(z) {
       keeps_gap(tool, move, z, item, at, deck.margin_for(item.name))
     }

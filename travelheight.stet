@@ -36,6 +36,10 @@ pub type Deck {
   // The floor is written out, so that editing the constant can't lower it unnoticed.
   claim every _, shrunk in @shrunk_margins { 500 <= shrunk <= @margin }
 
+  // A shrunk margin belongs to exactly one item, so no other can come by it through its name.
+  claim has_unique_names(@labware)
+  claim every name, _ in @shrunk_margins { has_item_named(@labware, name) }
+
 pub data DuplicateName { name: Text }
 
 DuplicateName is Shown {
@@ -73,9 +77,14 @@ spec fn has_unique_names(labware: [Labware]) -> Bool {
   }
 }
 
+spec fn has_item_named(labware: [Labware], name: Str) -> Bool {
+  any item in labware { item.name == name }
+}
+
 // The margin in force above the named item, which is the deck's own unless it has been shrunk.
 pub fn Deck.margin_for(self, name: Str) -> Length {
   claim 500 <= result <= @margin
+  claim if not has_item_named(@labware, name) { result == @margin }
 
   @shrunk_margins.get(name) else @margin
 }
@@ -97,7 +106,7 @@ ShrinkError is Shown {
 // second way would get round every lab's ban.
 pub restricted fn Deck.shrink_margin(edit self, name: Str, margin: Int) fails ShrinkError {
   weakens "The tool may pass as close as 0.5 mm above this labware, so a small error in its height or seating can cause a crash."
-  claim succeeds == (500 <= margin <= @margin and any item in @labware { item.name == name })
+  claim succeeds == (500 <= margin <= @margin and has_item_named(@labware, name))
   claim if succeeds { @margin_for(name) == margin } else { identical(self, old self) }
   claim every other: Text {
     other == name or @margin_for(other) == (old self).margin_for(other)

@@ -70,3 +70,8 @@ expect_margin 'deck = Deck.new(200_000, deck.labware, margin: 6_000)' 6000
 expect_rejection 'deck = Deck.new(200_000, deck.labware, margin: 1_000)' 'error: literal-range'
 expect_rejection 'deck.margin = 5_000' 'error: private-field'
 expect_rejection 'deck.shrunk_margins["block"] = 1_000' 'error: private-field'
+
+# Nor can a caller change a deck's layout, and so put a second item under a shrunk margin's name.
+expect_rejection 'deck.labware.push(block)' 'error: private-field'
+expect_rejection 'deck.labware[0].name = "plate"' 'error: private-field'
+expect_rejection 'deck.ceiling = 300_000' 'error: private-field'
