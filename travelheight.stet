@@ -40,6 +40,11 @@ pub type Deck {
   claim has_unique_names(@labware)
   claim every name, _ in @shrunk_margins { has_item_named(@labware, name) }
 
+  // A deck is a snapshot. No method swaps an item, moves the ceiling or changes the deck's margin.
+  claim every method {
+    @ceiling == old @ceiling and @labware == old @labware and @margin == old @margin
+  }
+
 pub data DuplicateName { name: Text }
 
 DuplicateName is Shown {
@@ -111,8 +116,6 @@ pub restricted fn Deck.shrink_margin(edit self, name: Str, margin: Int) fails Sh
   claim every other: Text {
     other == name or @margin_for(other) == (old self).margin_for(other)
   }
-
-  claim @ceiling == old @ceiling and @labware == old @labware and @margin == old @margin
 
   if not @labware.any(item => item.name == name) { fail :unknown_labware(name) }
   if margin < margin_floor { fail :below_floor }
