@@ -7,7 +7,11 @@ must be proved
 must not panic
 must terminate
 
+import ./shrunk { ShrunkMargins }
 import ./sweep
+
+// Only the marked function shrinks a margin, so that a lab's ban on it leaves no other way.
+claim never uses ShrunkMargins.set except [Deck.shrink_margin]
 
 pub type Length = sweep.Length
 pub type Coordinate = sweep.Coordinate
@@ -31,14 +35,14 @@ pub type Deck {
   pub readonly ceiling: Length,
   pub readonly labware: List<Labware>,
   pub readonly margin: Margin,
-  shrunk_margins: Map<Text, Length>,
+  shrunk_margins: ShrunkMargins,
 }
   // The floor is written out, so that editing the constant can't lower it unnoticed.
-  claim every _, shrunk in @shrunk_margins { 500 <= shrunk <= @margin }
+  claim every _, margin in @shrunk_margins.by_name { 500 <= margin <= @margin }
 
   // A shrunk margin belongs to exactly one item, so no other can come by it through its name.
   claim has_unique_names(@labware)
-  claim every name, _ in @shrunk_margins { has_item_named(@labware, name) }
+  claim every name, _ in @shrunk_margins.by_name { has_item_named(@labware, name) }
 
   // A deck is a snapshot. No method swaps an item, moves the ceiling or changes the deck's margin.
   claim every method {
@@ -73,7 +77,7 @@ pub fn Deck.new(ceiling: Length, labware: [Labware], margin: Margin = standard_m
     names.add(item.name)
   }
 
-  Deck { ceiling, labware: copy labware, margin, shrunk_margins: Map() }
+  Deck { ceiling, labware: copy labware, margin, shrunk_margins: ShrunkMargins.new() }
 }
 
 spec fn has_unique_names(labware: [Labware]) -> Bool {
@@ -91,7 +95,7 @@ pub fn Deck.margin_for(self, name: Str) -> Length {
   claim 500 <= result <= @margin
   claim if not has_item_named(@labware, name) { result == @margin }
 
-  @shrunk_margins.get(name) else @margin
+  @shrunk_margins.by_name.get(name) else @margin
 }
 
 pub type ShrinkError = unknown_labware(Text) | below_floor | above_deck_margin
@@ -107,8 +111,7 @@ ShrinkError is Shown {
 }
 
 // Sets a smaller margin above one item, for when it's too tall to clear otherwise. This is the only
-// way to get less than the standard margin, so that a lab can forbid it by name. Keep it so: a
-// second way would get round every lab's ban.
+// way to get less than the standard margin, so that a lab can forbid it by name.
 pub restricted fn Deck.shrink_margin(edit self, name: Str, margin: Int) fails ShrinkError {
   weakens "The tool may pass as close as 0.5 mm above this labware, so a small error in its height or seating can cause a crash."
   claim succeeds == (500 <= margin <= @margin and has_item_named(@labware, name))
@@ -120,7 +123,7 @@ pub restricted fn Deck.shrink_margin(edit self, name: Str, margin: Int) fails Sh
   if not @labware.any(item => item.name == name) { fail :unknown_labware(name) }
   if margin < margin_floor { fail :below_floor }
   if margin > @margin { fail :above_deck_margin }
-  @shrunk_margins[name] = margin
+  @shrunk_margins.set(name, margin)
 }
 
 // The length is how far the tool reaches below the gantry's Z. The load has no default, since

@@ -17,10 +17,11 @@ set_limit() {
 }
 
 # Writes a program that runs the given line, and then prints the block's margin. A second argument
-# adds a declaration.
+# adds an import or a declaration.
 write_program() {
   cat > src/main.stet <<END
 import lab/travelheight { Deck, Footprint, Labware }
+$2
 
 fn main() {
   footprint = Footprint { x: 0, y: 0, width: 127_760, depth: 85_480 }
@@ -29,8 +30,6 @@ fn main() {
   $1
   Console.print("{deck.margin_for("block")}")
 }
-
-$2
 END
 }
 
@@ -40,7 +39,7 @@ expect_margin() {
   test "$(./program)" = "$2"
 }
 
-# The build has to fail with the words in the second argument. A third adds a declaration.
+# Takes the line, the words that the build has to fail with, and perhaps an import or a declaration.
 expect_rejection() {
   write_program "$1" "$3"
   if stet build --dev -o program > build.log 2>&1; then
@@ -69,9 +68,13 @@ expect_rejection 'deck.shrink_margin("block", 1_000)' 'shrink_margin, which nobo
 expect_margin 'deck = Deck.new(200_000, deck.labware, margin: 6_000)' 6000
 expect_rejection 'deck = Deck.new(200_000, deck.labware, margin: 1_000)' 'error: literal-range'
 expect_rejection 'deck.margin = 5_000' 'error: private-field'
-expect_rejection 'deck.shrunk_margins["block"] = 1_000' 'error: private-field'
+expect_rejection 'deck.shrunk_margins.set("block", 1_000)' 'error: private-field'
 
-# Nor can a caller change a deck's layout, and so put a second item under a shrunk margin's name.
+# A deck has no saved form, since a lab could load one whose margins were shrunk somewhere else.
+expect_rejection 'deck = json.decode<Deck>("")' 'error: unmet-trait' 'import json'
+expect_rejection 'deck = bytes.try_decode<Deck>([]) else deck' 'error: unmet-trait' 'import bytes'
+
+# A caller can't change a deck's layout, and so put a second item under a shrunk margin's name.
 expect_rejection 'deck.labware.push(block)' 'error: private-field'
 expect_rejection 'deck.labware[0].name = "plate"' 'error: private-field'
 expect_rejection 'deck.ceiling = 300_000' 'error: private-field'
