@@ -31,6 +31,7 @@
 - The deck's surface is at height 0, and always keeps the deck's own margin.
 - Footprints may overlap, as a lid's does its plate's. Each height is measured from the deck.
 - Names are compared exactly, and two items on a deck can't share one.
-- If several items need the same height, a refusal names the one that's listed first.
+- If several items need the same height, a refusal names the one that's listed first. If the bare
+  deck needs that height too, it names none.
 - Any item's margin may be shrunk, however tall it is. A later call replaces an earlier one, and may
   go back up to the deck's own margin.

@@ -175,6 +175,9 @@ pub fn Deck.plan_move(self, tool: Tool, move: Move) -> Verdict {
     // and a micrometre less wouldn't.
     invariant not @clears(@labware[..at], tool, move, bottom + tool.reach() - 1)
 
+    // The obstacle is what's in the way there.
+    invariant @is_to_blame(obstacle, @labware[..at], tool, move, bottom + tool.reach())
+
     if not tool.passes_over(move, item) { continue }
     above_item = item.height + @margin_for(item.name)
     if above_item > bottom {
@@ -198,6 +201,7 @@ pub spec fn Deck.is_right_verdict(self, tool: Tool, move: Move, verdict: Verdict
     :refused(refusal) => @is_lowest_safe(tool, move, refusal.needed)
       and refusal.needed > @ceiling
       and refusal.ceiling == @ceiling
+      and @is_to_blame(refusal.obstacle, @labware, tool, move, refusal.needed)
   }
 }
 
@@ -212,6 +216,24 @@ pub spec fn Deck.clears(self, items: [Labware], tool: Tool, move: Move, height: 
     if tool.sweeps(move, item) {
       height >= item.height + tool.loaded_length() + @margin_for(item.name)
     }
+  }
+}
+
+// Whether the obstacle is the first thing that a micrometre less would come too close to, taking
+// the deck's surface first, and then these items in order.
+pub spec fn Deck.is_to_blame(
+  self,
+  obstacle: Str?,
+  items: [Labware],
+  tool: Tool,
+  move: Move,
+  height: Int,
+) -> Bool {
+  name = obstacle else return not @clears([], tool, move, height - 1)
+  any i, item in items {
+    item.name == name
+      and @clears(items[..i], tool, move, height - 1)
+      and not @clears([item], tool, move, height - 1)
   }
 }
 

@@ -67,6 +67,13 @@ test "of two items that need the same height, a refusal names the one listed fir
   expect deck.plan_move(pipette, along_row(0, 3)) is :refused(refusal) and refusal.obstacle == "far"
 }
 
+test "an item that needs no more height than the bare deck isn't blamed" {
+  var deck = Deck.new(0, [in_slot(1, "mat", 4_500)])
+  deck.shrink_margin("mat", 500)
+  expect deck.plan_move(pipette, along_row(1, 1))
+    == :refused(Refusal { needed: 105_000, ceiling: 0, obstacle: none })
+}
+
 test "a refusal says what's in the way" {
   refusal = Refusal { needed: 9, ceiling: 8, obstacle: "block" }
   expect "{refusal}" == "clearing block needs Z = 9 µm, but the ceiling is 8 µm"
