@@ -59,6 +59,7 @@ DuplicateName is Shown {
 pub fn Deck.new(ceiling: Length, labware: [Labware], margin: Margin = standard_margin) -> Deck
     fails DuplicateName {
   claim succeeds == has_unique_names(labware)
+  claim if fails DuplicateName { name } { labware.count(item => item.name == name) >= 2 }
   claim if succeeds {
     result.ceiling == ceiling and result.labware == labware and result.margin == margin
   }
@@ -115,6 +116,9 @@ ShrinkError is Shown {
 pub restricted fn Deck.shrink_margin(edit self, name: Str, margin: Int) fails ShrinkError {
   weakens "The tool may pass as close as 0.5 mm above this labware, so a small error in its height or seating can cause a crash."
   claim succeeds == (500 <= margin <= @margin and has_item_named(@labware, name))
+  claim if fails :unknown_labware(given) { given == name and not has_item_named(@labware, name) }
+  claim if fails :below_floor { margin < 500 }
+  claim if fails :above_deck_margin { margin > @margin }
   claim if succeeds { @margin_for(name) == margin } else { identical(self, old self) }
   claim every other: Text {
     other == name or @margin_for(other) == (old self).margin_for(other)
