@@ -51,6 +51,28 @@ pub proof fn shrinking_endangers_no_other_item(
   }
 }
 
+// If some height under the ceiling has room for a move, it's neither refused nor sent any higher.
+// A planner that refused everything, or always climbed to the ceiling, would keep the laws above.
+pub proof fn no_room_is_wasted(deck: Deck, tool: Tool, move: Move, z: Int) {
+  require z <= deck.ceiling, has_room(deck, tool, move, z)
+
+  claim deck.plan_move(tool, move) is :travel_at(planned) and planned <= z
+}
+
+// Whether the lowest point of the tool and its load keeps its margin from the deck, and at every
+// moment from whatever is beneath either of them.
+spec fn has_room(deck: Deck, tool: Tool, move: Move, z: Int) -> Bool {
+  bottom = z - tool.length - (tool.load?.overhang else 0)
+  load_footprint = tool.load?.footprint else tool.footprint
+  bottom >= deck.margin and every item in deck.labware {
+    gap = deck.margin_for(item.name)
+    every at: Progress {
+      bottom - surface_under(tool.footprint, move, item, at) >= gap
+        and bottom - surface_under(load_footprint, move, item, at) >= gap
+    }
+  }
+}
+
 fn shrunk(deck: Deck, name: Str, margin: Int) -> Deck {
   var after = copy deck
   after.shrink_margin(name, margin)

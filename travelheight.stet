@@ -161,6 +161,9 @@ pub fn Deck.plan(self, tool: Tool, moves: [Move]) -> List<Verdict> {
   claim result.size == moves.size
   claim every i, move in moves { @is_right_verdict(tool, move, result[i]) }
 
+  // So the laws in proved.stet, which are about one move, hold for a whole plan too.
+  claim every i, move in moves { result[i] == @plan_move(tool, move) }
+
   moves.map(move => @plan_move(tool, move))
 }
 
