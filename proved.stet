@@ -3,13 +3,22 @@
 import ./sweep { Progress, is_over_at }
 import ./travelheight { Deck, Footprint, Labware, Length, Margin, Move, Tool }
 
-// Whatever has been shrunk, neither the tool nor its load is ever less than half a millimetre above
-// an item beneath it, or above the deck, and the gantry is never above its ceiling.
+// Neither the tool nor its load ever comes within an item's margin of what's beneath it. Whatever
+// has been shrunk, that leaves half a millimetre.
 pub proof fn nothing_is_hit(deck: Deck, tool: Tool, move: Move, item: Labware, at: Progress) {
   require deck.labware.has(item)
 
   claim if deck.plan_move(tool, move) is :travel_at(z) {
-    z <= deck.ceiling and keeps_gap(tool, move, z, item, at, 500)
+    keeps_gap(tool, move, z, item, at, deck.margin_for(item.name))
+      and keeps_gap(tool, move, z, item, at, 500)
+  }
+}
+
+// Even on an empty deck, and whatever has been shrunk, the gantry is never above its ceiling, and
+// the tool and its load keep the deck's whole margin from its surface.
+pub proof fn it_stays_between_deck_and_ceiling(deck: Deck, tool: Tool, move: Move) {
+  claim if deck.plan_move(tool, move) is :travel_at(z) {
+    z <= deck.ceiling and lowest_point(tool, z) >= deck.margin >= 5_000
   }
 }
 
@@ -62,7 +71,7 @@ pub proof fn no_room_is_wasted(deck: Deck, tool: Tool, move: Move, z: Int) {
 // Whether the lowest point of the tool and its load keeps its margin from the deck, and at every
 // moment from whatever is beneath either of them.
 spec fn has_room(deck: Deck, tool: Tool, move: Move, z: Int) -> Bool {
-  bottom = z - tool.length - (tool.load?.overhang else 0)
+  bottom = lowest_point(tool, z)
   load_footprint = tool.load?.footprint else tool.footprint
   bottom >= deck.margin and every item in deck.labware {
     gap = deck.margin_for(item.name)
@@ -72,6 +81,8 @@ spec fn has_room(deck: Deck, tool: Tool, move: Move, z: Int) -> Bool {
     }
   }
 }
+
+spec fn lowest_point(tool: Tool, z: Int) -> Int { z - tool.length - (tool.load?.overhang else 0) }
 
 fn shrunk(deck: Deck, name: Str, margin: Int) -> Deck {
   var after = copy deck
