@@ -33,6 +33,14 @@ test "a crossing between whole micrometres is found" {
   expect passes_over(probe, between(0, 0, 3, 1), wire)
 }
 
+test "lengths and coordinates reach 10^18 µm, and no further" {
+  most = 1_000_000_000_000_000_000
+  expect Length.of(0) == 0 and Length.of(most) == most
+  expect Length.of(each(-1, most + 1)) is none
+  expect Coordinate.of(-most) == -most and Coordinate.of(most) == most
+  expect Coordinate.of(each(-most - 1, most + 1)) is none
+}
+
 test "the longest move is still exact" {
   move = between(-max_length, -max_length, max_length, max_length)
   expect passes_over(probe, move, Footprint { ..probe, x: max_length - 1, y: max_length - 1 })

@@ -1,6 +1,6 @@
 #!/bin/sh
-# Adds the package to a lab's own program, and checks that shrinking is marked, and that the lab's
-# build can forbid it.
+# Adds the package to a lab's own program, and checks that shrinking is marked, that the lab's
+# build can forbid it, and that some other misuses don't build.
 set -e
 
 package=$PWD
@@ -20,7 +20,7 @@ set_limit() {
 # adds an import or a declaration.
 write_program() {
   cat > src/main.stet <<END
-import lab/travelheight { Deck, Footprint, Labware }
+import lab/travelheight { Deck, Footprint, Labware, Load, Tool }
 $2
 
 fn main() {
@@ -78,3 +78,9 @@ expect_rejection 'deck = bytes.try_decode<Deck>([]) else deck' 'error: unmet-tra
 expect_rejection 'deck.labware.push(block)' 'error: private-field'
 expect_rejection 'deck.labware[0].name = "plate"' 'error: private-field'
 expect_rejection 'deck.ceiling = 300_000' 'error: private-field'
+
+# Nothing that adds to a move's height has a default, since leaving it out would cause a crash.
+expect_rejection '_ = Labware { name: "lid", footprint }' 'error: missing-field'
+expect_rejection '_ = Tool { footprint, load: none }' 'error: missing-field'
+expect_rejection '_ = Tool { length: 100_000, footprint }' 'error: missing-field'
+expect_rejection '_ = Load { footprint }' 'error: missing-field'
