@@ -66,21 +66,43 @@ package.stet, and then a program that calls it doesn't build:
     limits
       nobody may use lab/travelheight.Deck.shrink_margin
 
-The ban can't stop a program from giving a false height or length.
+The function is marked as an opt-out, so `nobody may use other opt-outs` forbids it too. Neither ban
+can stop a program from giving a false height or length.
 
 ## What's proved
 - At every moment of a planned move, the tool and its load are above each item beneath them by at
   least that item's margin, and above the deck by the deck's margin.
 - The height is the lowest at which the bottom of the loaded tool keeps those margins from all that
   either footprint passes over. The swept path is exact, even on a diagonal.
-- A move is refused exactly when that height is above the ceiling, so no height is ever clipped.
+- A move is refused exactly when that height is above the ceiling, so no height is ever clipped. The
+  refusal gives that height, and names the first item that needs it, or none if the bare deck does.
 - Every move in a list gets its own verdict, in order.
 - No margin is below 0.5 mm, and on a new deck none is below 5 mm.
+- No two items on a deck share a name, and no method changes a deck's labware, its ceiling or its
+  own margin. Code that's added later has to prove that too.
 - Shrinking one item's margin changes no other margin, and a refused shrink changes nothing.
+- A deck or a shrink is refused only for the reasons above, and the error gives one that applies.
 - Given values in range, no call panics or runs forever.
 
-These are only tested: which item a refusal names, which error a bad deck or shrink gives, the
-wording of messages, and that a lab's ban stops its build (test/ban.sh).
+The compiler also checks that only `shrink_margin` stores a shrunk margin, and that a caller can't
+write to a deck's fields.
+
+### Where the proofs stop
+- They take the heights, footprints and moves as given. They can't know that those are true, or that
+  the robot keeps to a straight line.
+- "Beneath" is defined once, by `is_over_at` in sweep.stet, and every proof about a move uses it.
+  That it's the right definition is only tested, against walking along moves on a small grid.
+- The check on who shrinks a margin covers the calls of `ShrunkMargins.set`. It wouldn't notice a
+  second writer that was added to shrunk.stet itself, or a new planning function that ignored the
+  margins.
+- A number's range is checked at run time, where a caller passes one that isn't known to fit.
+
+### What's only tested
+- From a lab's own program (test/ban.sh): that `shrink_margin` is marked `restricted` and as an
+  opt-out, that a ban on it stops the build, that a deck can't be loaded from JSON or bytes, and
+  that a height, a length, a load or an overhang can't be left out.
+- That the margin is 5 mm if it's left out, and that lengths reach 10^18 µm.
+- The wording of messages.
 
 Planning takes time in proportion to moves times items. 100,000 moves over 1,024 items took under a
 second (test/large.stet).
