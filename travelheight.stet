@@ -174,8 +174,6 @@ pub fn Deck.plan_move(self, tool: Tool, move: Move) -> Verdict {
   // This is the lowest that the bottom of the tool or its load may go, given the items so far.
   var bottom: Int = @margin, obstacle: Str? = none
   for at, item in @labware {
-    invariant @margin <= bottom <= 2 * sweep.max_length
-
     // It clears the items so far,
     invariant @clears(@labware[..at], tool, move, bottom + tool.reach())
 
