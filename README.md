@@ -78,8 +78,8 @@ can stop a program from giving a false height or length.
   refusal gives that height, and names the first item that needs it, or none if the bare deck does.
 - Every move in a list gets its own verdict, in order.
 - No margin is below 0.5 mm, and on a new deck none is below 5 mm.
-- No two items on a deck share a name, and no method changes a deck's labware, its ceiling or its
-  own margin. Code that's added later has to prove that too.
+- No two items on a deck share a name, whatever code made or changed it.
+- No method changes a deck's labware, its ceiling or its own margin.
 - Shrinking one item's margin changes no other margin, and a refused shrink changes nothing.
 - A deck or a shrink is refused only for the reasons above, and the error gives one that applies.
 - Given values in range, no call panics or runs forever.
@@ -95,6 +95,7 @@ write to a deck's fields.
 - The check on who shrinks a margin covers the calls of `ShrunkMargins.set`. It wouldn't notice a
   second writer that was added to shrunk.stet itself, or a new planning function that ignored the
   margins.
+- The claim about methods covers any that's added, but not a plain function in travelheight.stet.
 - A number's range is checked at run time, where a caller passes one that isn't known to fit.
 
 ### What's only tested
