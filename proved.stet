@@ -1,5 +1,9 @@
 // The harm that must never happen, in a lab's terms. These laws don't use the planner's own rule
 // for a move, so a slip in that rule can't hide here too.
+
+// The same line in travelheight.stet doesn't reach this file.
+must be proved
+
 import ./sweep { Progress, is_over_at }
 import ./travelheight { Deck, Footprint, Labware, Length, Margin, Move, Tool }
 
