@@ -96,6 +96,9 @@ pub fn Deck.margin_for(self, name: Str) -> Length {
   claim 500 <= result <= @margin
   claim if not has_item_named(@labware, name) { result == @margin }
 
+  // Every law takes its margins from here, so none would notice a second source of small ones.
+  claim if result < @margin { @shrunk_margins.by_name.has(name) }
+
   @shrunk_margins.by_name.get(name) else @margin
 }
 
