@@ -49,6 +49,13 @@ pub type Deck {
     @ceiling == old @ceiling and @labware == old @labware and @margin == old @margin
   }
 
+  // No method changes the margin above an item except by `set`, which only the marked one may call.
+  claim every method {
+    if ShrunkMargins.set never called {
+      every name: Text { @margin_for(name) == (old self).margin_for(name) }
+    }
+  }
+
 pub data DuplicateName { name: Text }
 
 DuplicateName is Shown {
