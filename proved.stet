@@ -106,3 +106,45 @@ spec fn keeps_gap(tool: Tool, move: Move, z: Int, item: Labware, at: Progress, g
 spec fn surface_under(footprint: Footprint, move: Move, item: Labware, at: Progress) -> Int {
   if is_over_at(footprint, move, item.footprint, at) { item.height } else { 0 }
 }
+
+// The laws above all take "beneath" from `is_over_at`. So that a slip in it can't hide in them all,
+// this gives its plain meaning: at that moment, some one spot on the deck is in both footprints.
+pub proof fn beneath_means_sharing_a_spot(
+  moving: Footprint,
+  move: Move,
+  fixed: Footprint,
+  at: Progress,
+) {
+  // The gantry is at a weighted mean of the move's two ends.
+  spec gantry = Spot {
+    x: move.from.x * (at.whole - at.done) + move.to.x * at.done,
+    y: move.from.y * (at.whole - at.done) + move.to.y * at.done,
+  }
+
+  spec origin = Spot { x: 0, y: 0 }
+  spec is_during_move = at.whole > 0 and 0 <= at.done <= at.whole
+
+  claim is_over_at(moving, move, fixed, at)
+    == (is_during_move and any spot: Spot {
+      covers(moving, gantry, spot, at.whole) and covers(fixed, origin, spot, at.whole)
+    })
+
+  // If the two overlap, the front left corner of the overlap is such a spot.
+  corner = Spot {
+    x: max(gantry.x + moving.x * at.whole, fixed.x * at.whole),
+    y: max(gantry.y + moving.y * at.whole, fixed.y * at.whole),
+  }
+
+  prove if is_over_at(moving, move, fixed, at) {
+    covers(moving, gantry, corner, at.whole) and covers(fixed, origin, corner, at.whole)
+  }
+}
+
+// A place on the deck. Its coordinates are multiplied by a scale, so that nothing is rounded.
+spec data Spot { x: Int, y: Int }
+
+// Whether a footprint that's measured from `base` includes the spot.
+spec fn covers(footprint: Footprint, base: Spot, spot: Spot, scale: Int) -> Bool {
+  0 <= spot.x - base.x - footprint.x * scale <= footprint.width * scale
+    and 0 <= spot.y - base.y - footprint.y * scale <= footprint.depth * scale
+}
