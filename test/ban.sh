@@ -70,6 +70,16 @@ expect_rejection 'deck = Deck.new(200_000, deck.labware, margin: 1_000)' 'error:
 expect_rejection 'deck.margin = 5_000' 'error: private-field'
 expect_rejection 'deck.shrunk_margins.set("block", 1_000)' 'error: private-field'
 
+# A small margin that's only known as the program runs stops it, and gives no deck.
+write_program 'deck = Deck.new(200_000, deck.labware, Env.args()[0].to_int() else 5_000)'
+stet build -o program
+test "$(./program 5000)" = 5000
+if ./program 4999 > run.log 2>&1; then
+  echo "a deck was made with a margin under 5 mm"
+  exit 1
+fi
+grep -F "doesn't meet its type's \`where\` clause" run.log
+
 # A deck has no saved form, since a lab could load one whose margins were shrunk somewhere else.
 expect_rejection 'deck = json.decode<Deck>("")' 'error: unmet-trait' 'import json'
 expect_rejection 'deck = bytes.try_decode<Deck>([]) else deck' 'error: unmet-trait' 'import bytes'
