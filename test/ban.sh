@@ -4,10 +4,10 @@
 set -e
 
 package=$PWD
-lab=$(mktemp -d)
-trap 'rm -rf "$lab"' EXIT
-cd "$lab"
-mkdir src
+work=$(mktemp -d)
+trap 'rm -rf "$work"' EXIT
+mkdir -p "$work/lab/src" "$work/integrator"
+cd "$work/lab"
 head -n 1 "$package/package.stet" > package.stet
 stet add "$package" lab/travelheight
 cp package.stet without-limits
@@ -33,8 +33,9 @@ fn main() {
 END
 }
 
+# Takes the line, the margin that it has to leave, and perhaps an import or a declaration.
 expect_margin() {
-  write_program "$1"
+  write_program "$1" "$3"
   stet build --dev -o program
   test "$(./program)" = "$2"
 }
@@ -94,3 +95,31 @@ expect_rejection '_ = Labware { name: "lid", footprint }' 'error: missing-field'
 expect_rejection '_ = Tool { footprint, load: none }' 'error: missing-field'
 expect_rejection '_ = Tool { length: 100_000, footprint }' 'error: missing-field'
 expect_rejection '_ = Load { footprint }' 'error: missing-field'
+
+# The ban reaches into an integrator's package, even one that the lab has granted the function.
+cd "$work/integrator"
+head -n 1 "$package/package.stet" > package.stet
+stet add "$package" lab/travelheight
+cat > integrator.stet <<END
+pub module
+
+import lab/travelheight { Deck, ShrinkError }
+
+pub fn prepare(edit deck: Deck) fails ShrinkError uses Deck.shrink_margin {
+  deck.shrink_margin("block", 1_000)
+}
+END
+
+cd "$work/lab"
+cp without-limits package.stet
+stet add "$work/integrator" vendor/integrator
+expect_rejection 'integrator.prepare(edit deck)' 'error: package-not-granted' \
+  'import vendor/integrator'
+
+echo '  may use travelheight.Deck.shrink_margin' >> package.stet
+cp package.stet without-limits
+expect_margin 'integrator.prepare(edit deck)' 1000 'import vendor/integrator'
+
+set_limit 'nobody may use lab/travelheight.Deck.shrink_margin'
+expect_rejection 'integrator.prepare(edit deck)' 'shrink_margin, which nobody may use' \
+  'import vendor/integrator'
