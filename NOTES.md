@@ -1,6 +1,13 @@
 # Notes
 
 ## Open questions about the spec
+- **Must a tool that's read from a file say whether it's loaded?** Here it needn't. If a lab decodes
+  a `Tool` inside a record of its own, a missing or misspelled `load` is read as none, so 50 mm tips
+  would travel 50 mm too low. README.md warns of it. Making `load` a required choice of "empty" or
+  "carrying" would stop that, but would change every caller's code and saved files.
+- **Should the margin apply sideways too?** Here it's only vertical, so the tool may pass a
+  micrometre beside a taller item. Widening each footprint by its margin would allow for bad
+  seating, but would raise or refuse moves between close neighbours.
 - **How large is the ordinary margin, and who sets it?** SPEC.md gives only the floor. Here it's
   5 mm, and a deck may ask for more but never for less. If any caller could pick a small margin for
   the whole deck, forbidding the marked function would protect nobody.
@@ -31,6 +38,7 @@
 - The deck's surface is at height 0, and always keeps the deck's own margin.
 - Footprints may overlap, as a lid's does its plate's. Each height is measured from the deck.
 - Names are compared exactly, and two items on a deck can't share one.
+- For a name that no item has, `margin_for` gives the deck's own margin.
 - If several items need the same height, a refusal names the one that's listed first. If the bare
   deck needs that height too, it names none.
 - Any item's margin may be shrunk, however tall it is. A later call replaces an earlier one, and may

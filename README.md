@@ -45,11 +45,16 @@ demo/main.stet is a longer example, which `stet run demo/main.stet` builds and r
   your gantry takes a dog-leg, give each leg as a move.
 - **A footprint** is a rectangle along the axes. Labware's is measured from the deck's origin, and a
   tool's or a load's from the gantry's position. For any other shape, give a rectangle that covers it.
+- **The margin is only vertical.** An item a micrometre beside the swept path doesn't count, however
+  tall it is. To allow for an item that's badly seated, give a larger footprint.
 - **A deck is a snapshot.** When a gripper picks up a plate, make a deck without it, and give the
   plate as the load. A new deck has no shrunk margins.
 - **Numbers from a file or a user** should go through `Length.of(n)`, `Coordinate.of(n)` or
   `Margin.of(n)`, which return none if n is out of range. Passing such a number directly panics. A
   length can't be negative, and nothing can exceed 10^18 µm, which keeps the arithmetic exact.
+- **Don't decode a `Tool` straight from a file.** If `load` is missing or misspelled, it's read as no
+  load, and the heights are too low by its overhang. `json.decode_strict` catches only the
+  misspelling. Have your file say outright whether the tool is loaded, and build the `Tool` in code.
 
 ## Shrinking a margin, and forbidding it
 If an item is too tall to clear, an integrator can shrink the margin above it, as far as 0.5 mm.
@@ -101,7 +106,7 @@ write to a deck's fields.
 ### What's only tested
 - From a lab's own program (test/ban.sh): that `shrink_margin` is marked `restricted` and as an
   opt-out, that a ban on it stops the build, that a deck can't be loaded from JSON or bytes, and
-  that a height, a length, a load or an overhang can't be left out.
+  that a height, a length, a load or an overhang can't be left out in code.
 - That the margin is 5 mm if it's left out, and that lengths reach 10^18 µm.
 - The wording of messages.
 
