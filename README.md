@@ -71,12 +71,15 @@ package.stet, and then a program that calls it doesn't build:
     limits
       nobody may use lab/travelheight.Deck.shrink_margin
 
-The function is marked as an opt-out, so `nobody may use other opt-outs` forbids it too. Neither ban
-can stop a program from giving a false height or length.
+The function is marked as an opt-out, so `nobody may use other opt-outs` forbids it too. Both bans
+reach into an integrator's package, which can't call the function anyway unless the lab grants it
+`may use travelheight.Deck.shrink_margin`. Neither can stop a program from giving a false height or
+length.
 
 ## What's proved
 - At every moment of a planned move, the tool and its load are above each item beneath them by at
   least that item's margin, and above the deck by the deck's margin.
+- An item is "beneath" a footprint exactly when the two share a spot on the deck, edges included.
 - The height is the lowest at which the bottom of the loaded tool keeps those margins from all that
   either footprint passes over. The swept path is exact, even on a diagonal.
 - A move is refused exactly when that height is above the ceiling, so no height is ever clipped. The
@@ -84,29 +87,29 @@ can stop a program from giving a false height or length.
 - Every move in a list gets its own verdict, in order.
 - No margin is below 0.5 mm, and on a new deck none is below 5 mm.
 - No two items on a deck share a name, whatever code made or changed it.
-- No method changes a deck's labware, its ceiling or its own margin.
+- No method changes a deck's labware, its ceiling or its own margin, and none but `shrink_margin`
+  changes the margin above an item.
+- An item has less than the deck's own margin only if a shrunk one is stored for it.
 - Shrinking one item's margin changes no other margin, and a refused shrink changes nothing.
 - A deck or a shrink is refused only for the reasons above, and the error gives one that applies.
 - Given values in range, no call panics or runs forever.
 
-The compiler also checks that only `shrink_margin` stores a shrunk margin, and that a caller can't
-write to a deck's fields.
+The compiler also checks that only `shrink_margin` calls the function that stores a shrunk margin,
+and that a caller can't write to a deck's fields.
 
 ### Where the proofs stop
 - They take the heights, footprints and moves as given. They can't know that those are true, or that
   the robot keeps to a straight line.
-- "Beneath" is defined once, by `is_over_at` in sweep.stet, and every proof about a move uses it.
-  That it's the right definition is only tested, against walking along moves on a small grid.
-- The check on who shrinks a margin covers the calls of `ShrunkMargins.set`. It wouldn't notice a
-  second writer that was added to shrunk.stet itself, or a new planning function that ignored the
-  margins.
-- The claim about methods covers any that's added, but not a plain function in travelheight.stet.
+- The claims about methods cover any that's added and edits a deck in place. They wouldn't cover a
+  new plain function, a new method that returns another deck, or a new planning function. One of
+  those fails test/interface.sh until it's listed there, but whoever lists it has to write its claims.
 - A number's range is checked at run time, where a caller passes one that isn't known to fit.
 
 ### What's only tested
 - From a lab's own program (test/ban.sh): that `shrink_margin` is marked `restricted` and as an
-  opt-out, that a ban on it stops the build, that a deck can't be loaded from JSON or bytes, and
-  that a height, a length, a load or an overhang can't be left out in code.
+  opt-out, that a ban on it stops the build, even where an integrator's package makes the call, that
+  a deck's margin under 5 mm stops the build or the program, that a deck can't be loaded from JSON
+  or bytes, and that a height, a length, a load or an overhang can't be left out in code.
 - That the margin is 5 mm if it's left out, and that lengths reach 10^18 µm.
 - The wording of messages.
 
