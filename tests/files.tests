@@ -58,3 +58,53 @@ test "a load whose overhang has a misspelled name is refused" {
   file = json.encode(Setup { tool: loaded }).replace(`"overhang"`, `"Overhang"`)
   expect_refusal(file, naming: "overhang")
 }
+
+// Everything that a lab gives the planner, so it has a load, footprints and points too.
+data Method is Json { tool: Tool, item: Labware, move: Move }
+
+type Slip = left_out | misspelled | moved_out | null | empty_object | unknown_word
+
+// The path to each member of an object, at any depth.
+fn member_paths(value: json.Tree, above: [Text] = []) -> List<List<Text>> {
+  :object(fields) = value else return []
+  var paths = List<List<Text>>()
+  for i, name in fields.names {
+    path = above + [name]
+    paths.push(path)
+    paths.append(member_paths(fields.values[i], path))
+  }
+
+  paths
+}
+
+fn with_slip(take file: json.Tree, path: [Text], slip: Slip) -> Text {
+  steps = path.map(step => step[..])
+  name = steps[steps.size - 1]
+  value = file.remove_at(steps) else panic("the path is one of the file's")
+  match slip {
+    :left_out => {}
+    :misspelled => expect file.put_at(steps[..steps.size - 1] + [name.upper_ascii()[..]], value)
+    :moved_out => expect file.put_at(["elsewhere", name], value)
+    :null => expect file.put_at(steps, :null)
+    :empty_object => expect file.put_at(steps, json.from_members([]))
+    :unknown_word => expect file.put_at(steps, :text("none"))
+  }
+
+  file.json()
+}
+
+// The members are found in what's written, so this covers a field that's added later too.
+test "no value that a lab gives is filled in, whichever has a slip" (method: Method) {
+  file = json.parse(json.encode(method)).tree()
+  expect json.decode_strict<Method>(file.json()) == method
+  for path in member_paths(file) {
+    field = path.first_items(2).join(".")  // Such as "tool.load".
+    for slip in Slip.all {
+      // Any word is a name.
+      if slip == :unknown_word and path == ["item", "name"] { continue }
+      damaged = with_slip(file, path, slip)
+      expect json.decode<Method>(damaged) fails json.Error(e) and e.path.starts_with(field)
+      expect json.decode_strict<Method>(damaged) fails json.Error(_)
+    }
+  }
+}
