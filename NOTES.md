@@ -1,10 +1,6 @@
 # Notes
 
 ## Open questions about the spec
-- **Must a tool that's read from a file say whether it's loaded?** Here it needn't. If a lab decodes
-  a `Tool` inside a record of its own, a missing or misspelled `load` is read as none, so 50 mm tips
-  would travel 50 mm too low. README.md warns of it. Making `load` a required choice of "empty" or
-  "carrying" would stop that, but would change every caller's code and saved files.
 - **Should the margin apply sideways too?** Here it's only vertical, so the tool may pass a
   micrometre beside a taller item. Widening each footprint by its margin would allow for bad
   seating, but would raise or refuse moves between close neighbours.
@@ -31,6 +27,8 @@
 5. Shrinking the margin for one item takes no clearance from any other.
 6. If my lab's build forbids the one marked function, no margin is ever shrunk.
 7. Every move that I list gets its own answer, in order.
+8. A slip in my file never turns a loaded tool into an empty one. A tool is empty only if I said so.
+9. A tool that I save reads back as the same tool.
 
 ## Other rules
 - An item that only touches the edge of the swept path is under it.

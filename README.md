@@ -17,7 +17,8 @@ fn main() {
   deck = Deck.new(ceiling: 200_000, labware: [block])
 
   tips = Load { overhang: 50_000, footprint: Footprint.centered(6_000, 69_000) }
-  tool = Tool { length: 100_000, footprint: Footprint.centered(20_000, 80_000), load: tips }
+  body = Footprint.centered(20_000, 80_000)
+  tool = Tool { length: 100_000, footprint: body, load: :carrying(tips) }  // or `load: :empty`
   move = Move { from: Point { x: 0, y: 43_000 }, to: Point { x: 400_000, y: 43_000 } }
 
   for verdict in deck.plan(tool, [move]) {
@@ -52,9 +53,48 @@ demo/main.stet is a longer example, which `stet run demo/main.stet` builds and r
 - **Numbers from a file or a user** should go through `Length.of(n)`, `Coordinate.of(n)` or
   `Margin.of(n)`, which return none if n is out of range. Passing such a number directly panics. A
   length can't be negative, and nothing can exceed 10^18 µm, which keeps the arithmetic exact.
-- **Don't decode a `Tool` straight from a file.** If `load` is missing or misspelled, it's read as no
-  load, and the heights are too low by its overhang. `json.decode_strict` catches only the
-  misspelling. Have your file say outright whether the tool is loaded, and build the `Tool` in code.
+
+## Keeping tools in a file
+Put a `Tool` in a record of your own, such as `data Setup is Json { tool: Tool }`, and use
+`json.encode` and `json.decode<Setup>`. An empty tool is written like this:
+
+```json
+{"tool": {
+  "length": 100000,
+  "footprint": {"x": -10000, "y": -40000, "width": 20000, "depth": 80000},
+  "load": "empty"
+}}
+```
+
+And a loaded one like this:
+
+```json
+{"tool": {
+  "length": 100000,
+  "footprint": {"x": -10000, "y": -40000, "width": 20000, "depth": 80000},
+  "load": {"carrying": {
+    "overhang": 50000,
+    "footprint": {"x": -3000, "y": -34500, "width": 6000, "depth": 69000}
+  }}
+}}
+```
+
+If `load` is missing, misspelled, null or anything else, the file is refused, with an error such as
+`"tool.load": is needed`. Labware, footprints, loads, points and moves have no defaults either. Give
+your own record's fields none, or a misspelled list of labware could be read as a bare deck.
+
+`json.decode_strict` also refuses a name that it doesn't know. If that's nothing like "load", its
+error points to the name, and not to the missing load.
+
+### Bringing older files and code up to date
+A tool that was saved before it had to say whether it's empty is refused, until you make this change:
+
+| Tool | In a file | In code |
+|-|-|-|
+| Empty | Add `"load": "empty"`, in place of any `"load": null`. | `load: none` becomes `load: :empty`. |
+| Loaded | `"load": {…}` becomes `"load": {"carrying": {…}}`. | `load: tips` becomes `load: :carrying(tips)`. |
+
+Check that each tool really is empty before you say so, since a file with no load may have lost it.
 
 ## Shrinking a margin, and forbidding it
 If an item is too tall to clear, an integrator can shrink the margin above it, as far as 0.5 mm.
@@ -110,6 +150,9 @@ and that a caller can't write to a deck's fields.
   opt-out, that a ban on it stops the build, even where an integrator's package makes the call, that
   a deck's margin under 5 mm stops the build or the program, that a deck can't be loaded from JSON
   or bytes, and that a height, a length, a load or an overhang can't be left out in code.
+- That a JSON file is refused if any value of a tool, a load, an item, a footprint, a point or a move
+  is missing, misspelled, misplaced or null, and that only `"empty"` is read as an empty tool
+  (tests/files.tests).
 - That the margin is 5 mm if it's left out, and that lengths reach 10^18 µm.
 - The wording of messages.
 

@@ -76,7 +76,7 @@ pub proof fn no_room_is_wasted(deck: Deck, tool: Tool, move: Move, z: Int) {
 // moment from whatever is beneath either of them.
 spec fn has_room(deck: Deck, tool: Tool, move: Move, z: Int) -> Bool {
   bottom = lowest_point(tool, z)
-  load_footprint = tool.load?.footprint else tool.footprint
+  load_footprint = if tool.load is :carrying(load) { load.footprint } else { tool.footprint }
   bottom >= deck.margin and every item in deck.labware {
     gap = deck.margin_for(item.name)
     every at: Progress {
@@ -86,7 +86,9 @@ spec fn has_room(deck: Deck, tool: Tool, move: Move, z: Int) -> Bool {
   }
 }
 
-spec fn lowest_point(tool: Tool, z: Int) -> Int { z - tool.length - (tool.load?.overhang else 0) }
+spec fn lowest_point(tool: Tool, z: Int) -> Int {
+  z - tool.length - (if tool.load is :carrying(load) { load.overhang } else { 0 })
+}
 
 fn shrunk(deck: Deck, name: Str, margin: Int) -> Deck {
   var after = copy deck
@@ -99,7 +101,7 @@ fn shrunk(deck: Deck, name: Str, margin: Int) -> Deck {
 spec fn keeps_gap(tool: Tool, move: Move, z: Int, item: Labware, at: Progress, gap: Int) -> Bool {
   tool_bottom = z - tool.length
   if tool_bottom - surface_under(tool.footprint, move, item, at) < gap { return false }
-  load = tool.load else return true
+  :carrying(load) = tool.load else return true
   tool_bottom - load.overhang - surface_under(load.footprint, move, item, at) >= gap
 }
 

@@ -140,18 +140,26 @@ pub restricted fn Deck.shrink_margin(edit self, name: Str, margin: Int) fails Sh
   @shrunk_margins.set(name, margin)
 }
 
-// The length is how far the tool reaches below the gantry's Z. The load has no default, since
-// forgetting one would cause a crash.
-pub data Tool { length: Length, footprint: Footprint, load: Load? }
+// The length is how far the tool reaches below the gantry's Z.
+pub data Tool { length: Length, footprint: Footprint, load: LoadState }
+
+// Forgetting a load would cause a crash, so a tool has to say that it's empty. A `Load?` wouldn't
+// do, since a file that left it out or misspelled it would be read as none.
+pub type LoadState = empty | carrying(Load)
 
 // What a tool carries, such as tips or a plate. The overhang is how far it reaches below the tool.
 pub data Load { overhang: Length, footprint: Footprint }
 
-fn Tool.reach(self) -> Int { @length + (@load?.overhang else 0) }
+fn Tool.reach(self) -> Int {
+  match @load {
+    :empty => @length
+    :carrying(load) => @length + load.overhang
+  }
+}
 
 fn Tool.passes_over(self, move: Move, item: Labware) -> Bool {
   sweep.passes_over(@footprint, move, item.footprint)
-    or (@load is some(load) and sweep.passes_over(load.footprint, move, item.footprint))
+    or (@load is :carrying(load) and sweep.passes_over(load.footprint, move, item.footprint))
 }
 
 // A move's answer: the gantry's Z above the deck's surface, or why there isn't one.
@@ -253,11 +261,11 @@ pub spec fn Deck.is_to_blame(
 }
 
 pub spec fn Tool.loaded_length(self) -> Int {
-  if @load is some(load) { @length + load.overhang } else { @length }
+  if @load is :carrying(load) { @length + load.overhang } else { @length }
 }
 
 // Whether the item is under the swept path of the tool or of its load.
 pub spec fn Tool.sweeps(self, move: Move, item: Labware) -> Bool {
   sweep.is_ever_over(@footprint, move, item.footprint)
-    or (@load is some(load) and sweep.is_ever_over(load.footprint, move, item.footprint))
+    or (@load is :carrying(load) and sweep.is_ever_over(load.footprint, move, item.footprint))
 }

@@ -29,7 +29,11 @@ test "two items can't share a name" {
   expect "{DuplicateName { name: "plate" }}" == "two items on the deck are named plate"
 }
 
-const pipette = Tool { length: 100_000, footprint: Footprint.centered(10_000, 70_000), load: none }
+const pipette = Tool {
+  length: 100_000,
+  footprint: Footprint.centered(10_000, 70_000),
+  load: :empty,
+}
 
 // A move along the row, between the middles of two slots.
 fn along_row(from_slot: u8, to_slot: u8) -> Move {
@@ -81,7 +85,7 @@ test "a refusal says what's in the way" {
 }
 
 fn carrying(overhang: Length, footprint: Footprint) -> Tool {
-  Tool { ..pipette, load: Load { overhang, footprint } }
+  Tool { ..pipette, load: :carrying(Load { overhang, footprint }) }
 }
 
 test "a load adds its overhang to the tool's length" {

@@ -24,7 +24,11 @@ fn main() {
   ])
 
   tips = Load { overhang: 50_000, footprint: Footprint.centered(6_000, 69_000) }
-  pipette = Tool { length: 100_000, footprint: Footprint.centered(20_000, 80_000), load: tips }
+  pipette = Tool {
+    length: 100_000,
+    footprint: Footprint.centered(20_000, 80_000),
+    load: :carrying(tips),
+  }
 
   rack = Point { x: 64_000, y: 43_000 }
   reservoir = Point { x: 214_000, y: 43_000 }

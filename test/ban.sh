@@ -92,7 +92,7 @@ expect_rejection 'deck.ceiling = 300_000' 'error: private-field'
 
 # Nothing that adds to a move's height has a default, since leaving it out would cause a crash.
 expect_rejection '_ = Labware { name: "lid", footprint }' 'error: missing-field'
-expect_rejection '_ = Tool { footprint, load: none }' 'error: missing-field'
+expect_rejection '_ = Tool { footprint, load: :empty }' 'error: missing-field'
 expect_rejection '_ = Tool { length: 100_000, footprint }' 'error: missing-field'
 expect_rejection '_ = Load { footprint }' 'error: missing-field'
 

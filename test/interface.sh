@@ -4,7 +4,7 @@
 # change to what a lab can call. Before you update the list, see that:
 # - a function that returns a height claims `is_right_verdict`, or that it agrees with `plan_move`
 # - a function that makes or changes a deck claims what becomes of its layout and of each margin
-# - nothing that adds to a move's height or its swept path has a default
+# - nothing that adds to a move's height or its swept path has a default, or is optional
 set -e
 
 actual=$(mktemp)
@@ -30,7 +30,8 @@ pub fn Deck.margin_for(self, name: Str) -> Length
 pub type ShrinkError = unknown_labware(Text) | below_floor | above_deck_margin
 ShrinkError is Shown
 pub restricted fn Deck.shrink_margin(edit self, name: Str, margin: Int) fails ShrinkError
-pub data Tool { length: Length, footprint: Footprint, load: Load? }
+pub data Tool { length: Length, footprint: Footprint, load: LoadState }
+pub type LoadState = empty | carrying(Load)
 pub data Load { overhang: Length, footprint: Footprint }
 pub type Verdict = travel_at(Length) | refused(Refusal)
 pub data Refusal { needed: Int, ceiling: Length, obstacle: Text? }

@@ -29,7 +29,7 @@ fn main() -> u8 {
     to: middle_of(0, 0),
   })
 
-  tool = Tool { length: 100_000, footprint: Footprint.centered(9_000, 9_000), load: none }
+  tool = Tool { length: 100_000, footprint: Footprint.centered(9_000, 9_000), load: :empty }
   verdicts = Deck.new(200_000, labware).plan(tool, moves)
   for i in 0..moves.size {
     if verdicts[i] != :travel_at(height_at(i % side, i / side % side) + 105_000) {

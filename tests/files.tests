@@ -12,8 +12,14 @@ const block = Labware {
 }
 
 const tips = Load { overhang: 50_000, footprint: Footprint.centered(6_000, 69_000) }
-const loaded = Tool { length: 100_000, footprint: Footprint.centered(20_000, 80_000), load: tips }
-const empty = Tool { ..loaded, load: none }
+
+const loaded = Tool {
+  length: 100_000,
+  footprint: Footprint.centered(20_000, 80_000),
+  load: :carrying(tips),
+}
+
+const empty = Tool { ..loaded, load: :empty }
 
 fn over_block(tool: Tool) -> Verdict {
   move = Move { from: Point { x: 0, y: 43_000 }, to: Point { x: 400_000, y: 43_000 } }
@@ -39,12 +45,38 @@ test "a saved tool reads back, and gets its height" {
   expect over_block(read) == :travel_at(height)
 }
 
+const tips_json = `{"overhang":50000,"footprint":{"x":-3000,"y":-34500,"width":6000,"depth":69000}}`
+
+test "a tool is written as README.md shows" {
+  expect json.encode(Setup { tool: empty }) == file_with(`,"load":"empty"`)
+  expect json.encode(Setup { tool: loaded }) == file_with(`,"load":{"carrying":` + tips_json + "}")
+}
+
 test "a tool whose load has a misspelled name is refused" {
   expect_refusal(json.encode(Setup { tool: loaded }).replace(`"load"`, `"Load"`), naming: "load")
 }
 
 test "a tool whose load is left out, null or an empty object is refused" {
   expect_refusal(file_with(each("", `,"load":null`, `,"load":{}`)), naming: "tool.load")
+}
+
+test "nothing but the word \"empty\" means an empty tool" {
+  load = each(`"Empty"`, `"none"`, `""`, `"carrying"`, "false", "0", "[]", `{"empty":false}`)
+  expect_refusal(file_with(`,"load":` + load), naming: "tool.load")
+}
+
+test "a tool that says it's both empty and loaded is refused" {
+  rest = each(
+    `,"load":{"carrying":TIPS},"load":"empty"`,
+    `,"load":"empty","load":{"carrying":TIPS}`,
+    `,"load":{"empty":TIPS}`,
+  )
+
+  expect_refusal(file_with(rest.replace("TIPS", tips_json)), naming: "tool.load")
+}
+
+test "a tool that was saved before it had to say is refused, whether empty or loaded" {
+  expect_refusal(file_with(each("", `,"load":` + tips_json)), naming: "tool.load")
 }
 
 test "a tool whose load is beside it, and not inside it, is refused" {
@@ -57,6 +89,15 @@ test "a tool whose load is beside it, and not inside it, is refused" {
 test "a load whose overhang has a misspelled name is refused" {
   file = json.encode(Setup { tool: loaded }).replace(`"overhang"`, `"Overhang"`)
   expect_refusal(file, naming: "overhang")
+}
+
+data Layout is Json { block: Labware }
+
+test "a block with no height or no width is refused" {
+  (member, path) =
+    each((`,"height":44000`, "block.height"), (`,"width":127760`, "block.footprint.width"))
+  file = json.encode(Layout { block }).replace(member, "")
+  expect json.decode<Layout>(file) fails json.Error(e) and e.path == path
 }
 
 // Everything that a lab gives the planner, so it has a load, footprints and points too.

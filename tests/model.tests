@@ -17,6 +17,10 @@ fn Part.footprint(self) -> Footprint {
   Footprint { ..@area.footprint(), x: @area.x - 2, y: @area.y - 2 }
 }
 
+fn Part.load(self) -> Load {
+  Load { overhang: @length_mm * 1_000, footprint: @footprint() }
+}
+
 fn Item.margin(self) -> Int { 5_000 - @shrink_by_mm * 1_000 }
 
 fn Trip.move(self) -> Move {
@@ -75,7 +79,7 @@ test "a plan agrees with raising the gantry until it's clear" (
   tool = Tool {
     length: body.length_mm * 1_000,
     footprint: body.footprint(),
-    load: load.map(part => Load { overhang: part.length_mm * 1_000, footprint: part.footprint() }),
+    load: if load is some(part) { :carrying(part.load()) } else { :empty },
   }
 
   var parts: List<Part> = [body]
