@@ -132,6 +132,8 @@ length.
 - An item has less than the deck's own margin only if a shrunk one is stored for it.
 - Shrinking one item's margin changes no other margin, and a refused shrink changes nothing.
 - A deck or a shrink is refused only for the reasons above, and the error gives one that applies.
+- Any tool, empty or loaded, that's written as JSON in a record that holds just the tool reads back
+  as the same tool, by ordinary or strict decoding. That a faulty file is refused is only tested.
 - Given values in range, no call panics or runs forever.
 
 The compiler also checks that only `shrink_margin` calls the function that stores a shrunk margin,

@@ -4,6 +4,7 @@
 // The same line in travelheight.stet doesn't reach this file.
 must be proved
 
+import json { Json }
 import ./sweep { Progress, is_over_at }
 import ./travelheight { Deck, Footprint, Labware, Length, Margin, Move, Tool }
 
@@ -149,4 +150,13 @@ spec data Spot { x: Int, y: Int }
 spec fn covers(footprint: Footprint, base: Spot, spot: Spot, scale: Int) -> Bool {
   0 <= spot.x - base.x - footprint.x * scale <= footprint.width * scale
     and 0 <= spot.y - base.y - footprint.y * scale <= footprint.depth * scale
+}
+
+// Stands for a lab's own record.
+data Setup is Json { tool: Tool }
+
+// Saving a tool never loses its load, or makes a file that's refused.
+pub proof fn a_saved_tool_reads_back(tool: Tool) {
+  claim json.decode<Setup>(json.encode(Setup { tool })) returns setup and setup.tool == tool
+  claim json.decode_strict<Setup>(json.encode(Setup { tool })) returns setup and setup.tool == tool
 }
