@@ -1,21 +1,5 @@
 # Notes
 
-## Open questions about the spec
-- **Should the margin apply sideways too?** Here it's only vertical, so the tool may pass a
-  micrometre beside a taller item. Widening each footprint by its margin would allow for bad
-  seating, but would raise or refuse moves between close neighbours.
-- **How large is the ordinary margin, and who sets it?** SPEC.md gives only the floor. Here it's
-  5 mm, and a deck may ask for more but never for less. If any caller could pick a small margin for
-  the whole deck, forbidding the marked function would protect nobody.
-- **Does the robot travel in a straight line?** That's assumed. A gantry whose X and Y axes run
-  independently takes a dog-leg, and has to give each leg as a move of its own.
-- **Is a height exactly at the ceiling "under" it?** Here it is: the ceiling is the highest Z that
-  the gantry may travel at.
-- **Which margin is "in force" over several items?** Each item keeps its own. So a shorter item with
-  the ordinary margin can set the height, beside a taller one whose margin was shrunk.
-- **How does a load count?** The tool and its load are one body. Its lowest point clears whatever
-  either footprint passes over, even where only the higher part would be above an item.
-
 ## Rules that must always hold
 1. My tool never hits labware. A move's height is at least each item's height under its swept path,
    plus the tool's length with whatever it carries, plus that item's margin.
@@ -31,6 +15,14 @@
 9. A tool that I save reads back as the same tool.
 
 ## Other rules
+- The margin is only vertical. A lab allows for bad seating by giving a larger footprint.
+- The ordinary margin is 5 mm. A deck may ask for more, but never for less.
+- A move is a straight line.
+- A height exactly at the ceiling is allowed.
+- Each item keeps its own margin. So a shorter item with the ordinary margin can set the height,
+  beside a taller one whose margin was shrunk.
+- A tool and its load count as one body. Its lowest point clears whatever either footprint passes
+  over, even where only the higher part would be above an item.
 - An item that only touches the edge of the swept path is under it.
 - A move that goes nowhere still clears what's beneath the tool.
 - The deck's surface is at height 0, and always keeps the deck's own margin.
