@@ -80,8 +80,9 @@ And a loaded one like this:
 ```
 
 If `load` is missing, misspelled, null or anything else, the file is refused, with an error such as
-`"tool.load": is needed`. Labware, footprints, loads, points and moves have no defaults either. Give
-your own record's fields none, or a misspelled list of labware could be read as a bare deck.
+`"tool.load": is needed`. Labware, footprints, loads, points and moves have no defaults either. Don't
+make your own record's fields optional or give them defaults, or a misspelled list of labware could
+be read as a bare deck.
 
 `json.decode_strict` also refuses a name that it doesn't know. If that's nothing like "load", its
 error points to the name, and not to the missing load.
