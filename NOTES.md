@@ -4,18 +4,27 @@
 1. My tool never hits labware. A move's height is at least each item's height under its swept path,
    plus the tool's length with whatever it carries, plus that item's margin.
 2. My robot never climbs higher than it has to. One micrometre less would break rule 1, or come
-   within the margin of the deck itself.
-3. I'm never given a height above the ceiling, or one that was clipped to fit. Such a move is
-   refused, and no other move is.
+   within the margin of the deck itself, or on a detour's leg break rule 10.
+3. I'm never given a height above the ceiling, or one that was clipped to fit. A plan refuses such a
+   move, and no other. A route goes round, or is refused as rule 13 says.
 4. No margin is ever less than half a millimetre.
 5. Shrinking the margin for one item takes no clearance from any other.
 6. If my lab's build forbids the one marked function, no margin is ever shrunk.
 7. Every move that I list gets its own answer, in order.
 8. A slip in my file never turns a loaded tool into an empty one. A tool is empty only if I said so.
 9. A tool that I save reads back as the same tool.
+10. A detour never hits or grazes labware. Under the ceiling, my tool and its load clear everything
+    beneath them, or within the deck's margin to the side, by that item's margin.
+11. A route begins at my start and finishes at my end, its legs join up, and it never leaves my
+    gantry's reach.
+12. I'm told that there's no way round only when no detour exists.
+13. A move that I ask to route gets the first of these that applies: out of reach, the straight move
+    that a plan allows, blocked at an end, the best detour, or no way round. The start is reported
+    before the end.
 
 ## Other rules
-- The margin is only vertical. A lab allows for bad seating by giving a larger footprint.
+- Except on a detour, the margin is only vertical. A lab allows for bad seating by giving a larger
+  footprint.
 - The ordinary margin is 5 mm. A deck may ask for more, but never for less.
 - A move is a straight line.
 - A height exactly at the ceiling is allowed.
@@ -33,3 +42,11 @@
   deck needs that height too, it names none.
 - Any item's margin may be shrunk, however tall it is. A later call replaces an earlier one, and may
   go back up to the deck's own margin.
+- The gantry's reach includes its edges, and has no default. The tool may stick out of it. A reach
+  whose minimum is above its maximum holds no point, so every start is outside it.
+- A detour's legs run along X or Y, between whole micrometres, and none has zero length.
+- A detour's leg is planned as if the tool and its load were wider by the deck's own margin on all
+  four sides. A shrunk margin never narrows that room.
+- An end is blocked if a detour's leg that went nowhere would be refused there.
+- The best detour is the shortest, then the one with the fewest legs, then the one whose highest leg
+  is lowest. The same request always gets the same route.
