@@ -107,7 +107,7 @@ spec fn keeps_gap(tool: Tool, move: Move, z: Int, item: Labware, at: Progress, g
 }
 
 spec fn surface_under(footprint: Footprint, move: Move, item: Labware, at: Progress) -> Int {
-  if is_over_at(footprint, move, item.footprint, at) { item.height } else { 0 }
+  if is_over_at(footprint, move, item.footprint, at, side: 0) { item.height } else { 0 }
 }
 
 // The laws above all take "beneath" from `is_over_at`. So that a slip in it can't hide in them all,
@@ -127,7 +127,7 @@ pub proof fn beneath_means_sharing_a_spot(
   spec origin = Spot { x: 0, y: 0 }
   spec is_during_move = at.whole > 0 and 0 <= at.done <= at.whole
 
-  claim is_over_at(moving, move, fixed, at)
+  claim is_over_at(moving, move, fixed, at, side: 0)
     == (is_during_move and any spot: Spot {
       covers(moving, gantry, spot, at.whole) and covers(fixed, origin, spot, at.whole)
     })
@@ -138,7 +138,7 @@ pub proof fn beneath_means_sharing_a_spot(
     y: max(gantry.y + moving.y * at.whole, fixed.y * at.whole),
   }
 
-  prove if is_over_at(moving, move, fixed, at) {
+  prove if is_over_at(moving, move, fixed, at, side: 0) {
     covers(moving, gantry, corner, at.whole) and covers(fixed, origin, corner, at.whole)
   }
 }

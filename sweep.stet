@@ -36,11 +36,20 @@ pub spec data Progress { done: Int, whole: Int }
 
 // Whether the moving footprint shares a point with the fixed one at that moment of the move. Every
 // position is multiplied by `whole`, so that nothing is rounded.
-pub spec fn is_over_at(moving: Footprint, move: Move, fixed: Footprint, at: Progress) -> Bool {
-  left = (move.from.x + moving.x) * at.whole + (move.to.x - move.from.x) * at.done
-  front = (move.from.y + moving.y) * at.whole + (move.to.y - move.from.y) * at.done
-  right = left + moving.width * at.whole
-  back = front + moving.depth * at.whole
+//
+// Here and below, the moving footprint is taken to be wider by `side` on all four sides. That's a
+// separate number because the wider footprint may not fit in a Footprint.
+pub spec fn is_over_at(
+  moving: Footprint,
+  move: Move,
+  fixed: Footprint,
+  at: Progress,
+  side: Length,
+) -> Bool {
+  left = (move.from.x + moving.x - side) * at.whole + (move.to.x - move.from.x) * at.done
+  front = (move.from.y + moving.y - side) * at.whole + (move.to.y - move.from.y) * at.done
+  right = left + (moving.width + 2 * side) * at.whole
+  back = front + (moving.depth + 2 * side) * at.whole
 
   at.whole > 0
     and 0 <= at.done <= at.whole
@@ -50,24 +59,24 @@ pub spec fn is_over_at(moving: Footprint, move: Move, fixed: Footprint, at: Prog
     and back >= fixed.y * at.whole
 }
 
-pub spec fn is_ever_over(moving: Footprint, move: Move, fixed: Footprint) -> Bool {
-  any at: Progress { is_over_at(moving, move, fixed, at) }
+pub spec fn is_ever_over(moving: Footprint, move: Move, fixed: Footprint, side: Length) -> Bool {
+  any at: Progress { is_over_at(moving, move, fixed, at, side) }
 }
 
 // The footprints meet if there's a moment at which they overlap on both axes at once.
-pub fn passes_over(moving: Footprint, move: Move, fixed: Footprint) -> Bool {
-  claim result == is_ever_over(moving, move, fixed)
+pub fn passes_over(moving: Footprint, move: Move, fixed: Footprint, side: Length = 0) -> Bool {
+  claim result == is_ever_over(moving, move, fixed, side)
 
-  x = crossing(move.from.x, move.to.x, moving.along_x(), fixed.along_x())
-  y = crossing(move.from.y, move.to.y, moving.along_y(), fixed.along_y())
+  x = crossing(move.from.x, move.to.x, moving.along_x(), fixed.along_x(), side)
+  y = crossing(move.from.y, move.to.y, moving.along_y(), fixed.along_y(), side)
 
   // If they meet at all, they first do so as the later of the two overlaps begins.
   spec first = later(x.start(), y.start())
-  prove if x.meets(y) { is_over_at(moving, move, fixed, first) }
+  prove if x.meets(y) { is_over_at(moving, move, fixed, first, side) }
 
   // And they can't meet at any moment unless the two overlaps do.
   prove every at: Progress {
-    if is_over_at(moving, move, fixed, at) { x.meets(y) }
+    if is_over_at(moving, move, fixed, at, side) { x.meets(y) }
   } by {
     prove x.includes(at) and y.includes(at)
   }
@@ -85,9 +94,9 @@ fn Footprint.along_y(self) -> Span { Span { start: @y, size: @depth } }
 // `distance` in all, and the footprints overlap on this axis from `enter` to `leave`.
 type Crossing { distance: Int, enter: Int, leave: Int }
 
-fn crossing(from: Coordinate, to: Coordinate, moving: Span, fixed: Span) -> Crossing {
-  low = fixed.start - (moving.start + moving.size)
-  high = fixed.start + fixed.size - moving.start
+fn crossing(from: Coordinate, to: Coordinate, moving: Span, fixed: Span, side: Length) -> Crossing {
+  low = fixed.start - (moving.start + moving.size + side)
+  high = fixed.start + fixed.size - (moving.start - side)
   if from <= to {
     Crossing { distance: to - from, enter: low - from, leave: high - from }
   } else {

@@ -18,6 +18,18 @@ test "touching counts, and missing by a micrometre doesn't" {
   expect not passes_over(tool, between(0, 110, 94, 110), plate)
 }
 
+test "room to the side counts on all four sides, to the micrometre" {
+  (near, far) = each(
+    (between(0, 93, 300, 93), between(0, 92, 300, 92)),
+    (between(0, 127, 300, 127), between(0, 128, 300, 128)),
+    (between(93, 0, 93, 300), between(92, 0, 92, 300)),
+    (between(157, 0, 157, 300), between(158, 0, 158, 300)),
+  )
+
+  expect passes_over(probe, near, plate, side: 7)
+  expect not passes_over(probe, far, plate, side: 7)
+}
+
 test "a diagonal move doesn't sweep the corners of its bounding box" {
   expect passes_over(probe, between(0, 200, 200, 0), plate)
   expect not passes_over(probe, between(0, 199, 199, 0), plate)

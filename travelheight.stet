@@ -150,16 +150,16 @@ pub type LoadState = empty | carrying(Load)
 // What a tool carries, such as tips or a plate. The overhang is how far it reaches below the tool.
 pub data Load { overhang: Length, footprint: Footprint }
 
-fn Tool.reach(self) -> Int {
+fn Tool.full_length(self) -> Int {
   match @load {
     :empty => @length
     :carrying(load) => @length + load.overhang
   }
 }
 
-fn Tool.passes_over(self, move: Move, item: Labware) -> Bool {
-  sweep.passes_over(@footprint, move, item.footprint)
-    or (@load is :carrying(load) and sweep.passes_over(load.footprint, move, item.footprint))
+fn Tool.passes_over(self, move: Move, item: Labware, side: Length) -> Bool {
+  sweep.passes_over(@footprint, move, item.footprint, side)
+    or (@load is :carrying(load) and sweep.passes_over(load.footprint, move, item.footprint, side))
 }
 
 // A move's answer: the gantry's Z above the deck's surface, or why there isn't one.
@@ -189,19 +189,26 @@ pub fn Deck.plan(self, tool: Tool, moves: [Move]) -> List<Verdict> {
 pub fn Deck.plan_move(self, tool: Tool, move: Move) -> Verdict {
   claim @is_right_verdict(tool, move, result)
 
+  @plan_widened(tool, move, side: 0)
+}
+
+// Plans a move as if the tool's footprint and the load's were wider by `side` on all four sides.
+fn Deck.plan_widened(self, tool: Tool, move: Move, side: Length) -> Verdict {
+  claim @is_right_if_widened(tool, move, result, side)
+
   // This is the lowest that the bottom of the tool or its load may go, given the items so far.
   var bottom: Int = @margin, obstacle: Str? = none
   for at, item in @labware {
     // It clears the items so far,
-    invariant @clears(@labware[..at], tool, move, bottom + tool.reach())
+    invariant @clears(@labware[..at], tool, move, bottom + tool.full_length(), side)
 
     // and a micrometre less wouldn't.
-    invariant not @clears(@labware[..at], tool, move, bottom + tool.reach() - 1)
+    invariant not @clears(@labware[..at], tool, move, bottom + tool.full_length() - 1, side)
 
     // The obstacle is what's in the way there.
-    invariant @is_to_blame(obstacle, @labware[..at], tool, move, bottom + tool.reach())
+    invariant @is_to_blame(obstacle, @labware[..at], tool, move, bottom + tool.full_length(), side)
 
-    if not tool.passes_over(move, item) { continue }
+    if not tool.passes_over(move, item, side) { continue }
     above_item = item.height + @margin_for(item.name)
     if above_item > bottom {
       bottom = above_item
@@ -209,7 +216,7 @@ pub fn Deck.plan_move(self, tool: Tool, move: Move) -> Verdict {
     }
   }
 
-  needed = bottom + tool.reach()
+  needed = bottom + tool.full_length()
   if needed > @ceiling {
     return :refused(Refusal { needed, ceiling: @ceiling, obstacle })
   }
@@ -219,24 +226,43 @@ pub fn Deck.plan_move(self, tool: Tool, move: Move) -> Verdict {
 
 // The rule for a move, in the terms of SPEC.md.
 pub spec fn Deck.is_right_verdict(self, tool: Tool, move: Move, verdict: Verdict) -> Bool {
+  @is_right_if_widened(tool, move, verdict, side: 0)
+}
+
+// Here and below, the tool's footprint and the load's are wider by `side` on all four sides.
+pub spec fn Deck.is_right_if_widened(
+  self,
+  tool: Tool,
+  move: Move,
+  verdict: Verdict,
+  side: Length,
+) -> Bool {
   match verdict {
-    :travel_at(height) => @is_lowest_safe(tool, move, height) and height <= @ceiling
-    :refused(refusal) => @is_lowest_safe(tool, move, refusal.needed)
+    :travel_at(height) => @is_lowest_safe(tool, move, height, side) and height <= @ceiling
+    :refused(refusal) => @is_lowest_safe(tool, move, refusal.needed, side)
       and refusal.needed > @ceiling
       and refusal.ceiling == @ceiling
-      and @is_to_blame(refusal.obstacle, @labware, tool, move, refusal.needed)
+      and @is_to_blame(refusal.obstacle, @labware, tool, move, refusal.needed, side)
   }
 }
 
-pub spec fn Deck.is_lowest_safe(self, tool: Tool, move: Move, height: Int) -> Bool {
-  @clears(@labware, tool, move, height) and not @clears(@labware, tool, move, height - 1)
+pub spec fn Deck.is_lowest_safe(self, tool: Tool, move: Move, height: Int, side: Length) -> Bool {
+  @clears(@labware, tool, move, height, side)
+    and not @clears(@labware, tool, move, height - 1, side)
 }
 
 // Whether a move at this height keeps its margin from the deck's surface, and from each of these
 // items that it passes over.
-pub spec fn Deck.clears(self, items: [Labware], tool: Tool, move: Move, height: Int) -> Bool {
+pub spec fn Deck.clears(
+  self,
+  items: [Labware],
+  tool: Tool,
+  move: Move,
+  height: Int,
+  side: Length,
+) -> Bool {
   height >= tool.loaded_length() + @margin and every item in items {
-    if tool.sweeps(move, item) {
+    if tool.sweeps(move, item, side) {
       height >= item.height + tool.loaded_length() + @margin_for(item.name)
     }
   }
@@ -251,12 +277,13 @@ pub spec fn Deck.is_to_blame(
   tool: Tool,
   move: Move,
   height: Int,
+  side: Length,
 ) -> Bool {
-  name = obstacle else return not @clears([], tool, move, height - 1)
+  name = obstacle else return not @clears([], tool, move, height - 1, side)
   any i, item in items {
     item.name == name
-      and @clears(items[..i], tool, move, height - 1)
-      and not @clears([item], tool, move, height - 1)
+      and @clears(items[..i], tool, move, height - 1, side)
+      and not @clears([item], tool, move, height - 1, side)
   }
 }
 
@@ -265,7 +292,7 @@ pub spec fn Tool.loaded_length(self) -> Int {
 }
 
 // Whether the item is under the swept path of the tool or of its load.
-pub spec fn Tool.sweeps(self, move: Move, item: Labware) -> Bool {
-  sweep.is_ever_over(@footprint, move, item.footprint)
-    or (@load is :carrying(load) and sweep.is_ever_over(load.footprint, move, item.footprint))
+pub spec fn Tool.sweeps(self, move: Move, item: Labware, side: Length) -> Bool {
+  sweep.is_ever_over(@footprint, move, item.footprint, side)
+    or (@load is :carrying(load) and sweep.is_ever_over(load.footprint, move, item.footprint, side))
 }

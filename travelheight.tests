@@ -113,6 +113,15 @@ test "the largest lengths add up without overflow" {
     == :refused(Refusal { needed: 4 * most, ceiling: most, obstacle: "tower" })
 }
 
+test "a widened tool or load clears an item that's beside its path" {
+  deck = Deck.new(200_000, row)
+
+  // The move ends 136,000 short of the block.
+  (tool, gap) = each((pipette, 131_000), (carrying(0, Footprint.centered(200_000, 0)), 36_000))
+  expect deck.plan_widened(tool, along_row(0, 1), side: gap - 1) == :travel_at(119_000)
+  expect deck.plan_widened(tool, along_row(0, 1), side: gap) == :travel_at(149_000)
+}
+
 test "a plan answers every move in order, even after a refusal" {
   deck = Deck.new(148_000, row)
   expect deck.plan(pipette, []).is_empty()
