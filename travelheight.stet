@@ -3,12 +3,15 @@
 
 pub module
 
+part routing
+
 must be proved
 must not panic
 must terminate
 
 import ./shrunk { ShrunkMargins }
 import ./sweep
+import ./terrain { Terrain, Zone }
 
 // Only the marked function shrinks a margin, so that a lab's ban on it leaves no other way.
 claim never uses ShrunkMargins.set except [Deck.shrink_margin]

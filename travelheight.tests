@@ -122,6 +122,24 @@ test "a widened tool or load clears an item that's beside its path" {
   expect deck.plan_widened(tool, along_row(0, 1), side: gap) == :travel_at(149_000)
 }
 
+test "the terrain gives a move along an axis the height that the widened planner does" (
+  labware: List<Labware>,
+  tool: Tool,
+  margin: Margin,
+  move: Move,
+) {
+  named = List.filled_by(labware.size, i => Labware { ..labware[i], name: "item {i}" })
+  deck = Deck.new(sweep.max_length, named, margin)
+  corner = Point { x: move.to.x, y: move.from.y }
+  for leg in [Move { ..move, to: corner }, Move { ..move, from: corner }] {
+    height = deck.terrain_for(tool).height_for(leg)
+    match deck.plan_widened(tool, leg, side: margin) {
+      :travel_at(z) => expect height == z
+      :refused(_) => expect height is none
+    }
+  }
+}
+
 test "a plan answers every move in order, even after a refusal" {
   deck = Deck.new(148_000, row)
   expect deck.plan(pipette, []).is_empty()
