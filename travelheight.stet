@@ -9,6 +9,8 @@ must be proved
 must not panic
 must terminate
 
+import ./detour
+import ./grid
 import ./shrunk { ShrunkMargins }
 import ./sweep
 import ./terrain { Terrain, Zone }
@@ -21,6 +23,8 @@ pub type Coordinate = sweep.Coordinate
 pub type Point = sweep.Point
 pub type Move = sweep.Move
 pub type Footprint = sweep.Footprint
+pub type Reach = grid.Reach
+pub type Leg = detour.Leg
 
 // The clearance that's kept above labware, unless a deck asks for more.
 pub const standard_margin = 5_000

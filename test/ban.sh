@@ -20,7 +20,7 @@ set_limit() {
 # adds an import or a declaration.
 write_program() {
   cat > src/main.stet <<END
-import lab/travelheight { Deck, Footprint, Labware, Load, Tool }
+import lab/travelheight { Deck, Footprint, Labware, Load, Move, Point, Reach, Tool }
 $2
 
 fn main() {
@@ -71,6 +71,14 @@ expect_rejection 'deck = Deck.new(200_000, deck.labware, margin: 1_000)' 'error:
 expect_rejection 'deck.margin = 5_000' 'error: private-field'
 expect_rejection 'deck.shrunk_margins.set("block", 1_000)' 'error: private-field'
 
+# Routing works under the ban. The block is too tall for this tool, so the route has three legs.
+expect_margin 'if not goes_round(deck) { return }' 5000 'fn goes_round(deck: Deck) -> Bool {
+  tool = Tool { length: 160_000, footprint: Footprint.centered(0, 0), load: :empty }
+  reach = Reach { min_x: -9_000, max_x: 140_000, min_y: -9_000, max_y: 0 }
+  move = Move { from: Point { x: -9_000, y: 0 }, to: Point { x: 140_000, y: 0 } }
+  deck.route(tool, reach, [move]) is [:route(legs)] and legs.size == 3
+}'
+
 # A small margin that's only known as the program runs stops it, and gives no deck.
 write_program 'deck = Deck.new(200_000, deck.labware, Env.args()[0].to_int() else 5_000)'
 stet build -o program
@@ -95,6 +103,9 @@ expect_rejection '_ = Labware { name: "lid", footprint }' 'error: missing-field'
 expect_rejection '_ = Tool { footprint, load: :empty }' 'error: missing-field'
 expect_rejection '_ = Tool { length: 100_000, footprint }' 'error: missing-field'
 expect_rejection '_ = Load { footprint }' 'error: missing-field'
+
+# Nor has the reach, since a guess could send the gantry off its rails.
+expect_rejection '_ = Reach { max_x: 400_000, max_y: 300_000 }' 'error: missing-field'
 
 # The ban reaches into an integrator's package, even one that the lab has granted the function.
 cd "$work/integrator"

@@ -18,6 +18,8 @@ pub type Coordinate = sweep.Coordinate
 pub type Point = sweep.Point
 pub type Move = sweep.Move
 pub type Footprint = sweep.Footprint
+pub type Reach = grid.Reach
+pub type Leg = detour.Leg
 pub const standard_margin = 5_000
 pub const margin_floor = 500
 pub type Margin = Length where it >= standard_margin
@@ -39,6 +41,14 @@ Refusal is Shown
 pub fn Deck.plan(self, tool: Tool, moves: [Move]) -> List<Verdict>
 pub fn Deck.plan_move(self, tool: Tool, move: Move) -> Verdict
 
+routing.stet (part of travelheight)
+pub type Routing = route(List<Leg>) | refused(RouteRefusal)
+pub type MoveEnd = start | end
+pub type RouteRefusal =
+RouteRefusal is Shown
+pub fn Deck.route(self, tool: Tool, reach: Reach, moves: [Move]) -> List<Routing>
+pub fn Deck.route_move(self, tool: Tool, reach: Reach, move: Move) -> Routing
+
 sweep.stet
 pub type Length = Int where 0 <= it <= max_length
 pub type Coordinate = Int where -max_length <= it <= max_length
@@ -46,4 +56,11 @@ pub data Point { x: Coordinate, y: Coordinate }
 pub data Move { from: Point, to: Point }
 pub data Footprint { x: Coordinate, y: Coordinate, width: Length, depth: Length }
 pub fn Footprint.centered(width: Length, depth: Length) -> Footprint
+
+grid.stet
+pub data Reach { min_x: Coordinate, max_x: Coordinate, min_y: Coordinate, max_y: Coordinate }
+pub fn Reach.has(self, point: Point) -> Bool
+
+detour.stet
+pub data Leg { move: Move, height: Length }
 END

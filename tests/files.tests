@@ -1,6 +1,6 @@
 // A lab keeps what it gives the planner in JSON, inside records of its own.
 import json { Json }
-import travelheight { Deck, Footprint, Labware, Load, Move, Point, Tool, Verdict }
+import travelheight { Deck, Footprint, Labware, Load, Move, Point, Reach, Tool, Verdict }
 
 data Setup is Json { tool: Tool }
 
@@ -101,7 +101,7 @@ test "a block with no height or no width is refused" {
 }
 
 // Everything that a lab gives the planner, so it has a load, footprints and points too.
-data Method is Json { tool: Tool, item: Labware, move: Move }
+data Method is Json { tool: Tool, item: Labware, move: Move, reach: Reach }
 
 type Slip = left_out | misspelled | moved_out | null | empty_object | unknown_word
 
