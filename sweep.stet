@@ -72,16 +72,33 @@ pub fn passes_over(moving: Footprint, move: Move, fixed: Footprint, side: Length
 
   // If they meet at all, they first do so as the later of the two overlaps begins.
   spec first = later(x.start(), y.start())
-  prove if x.meets(y) { is_over_at(moving, move, fixed, first, side) }
+  prove if x.meets(y) { is_over_at(moving, move, fixed, first, side) } by {
+    both_overlap_at(moving, move, fixed, first, side)
+    prove x.includes(first) and y.includes(first)
+  }
 
   // And they can't meet at any moment unless the two overlaps do.
   prove every at: Progress {
     if is_over_at(moving, move, fixed, at, side) { x.meets(y) }
   } by {
+    both_overlap_at(moving, move, fixed, at, side)
     prove x.includes(at) and y.includes(at)
   }
 
   x.meets(y)
+}
+
+proof fn both_overlap_at(
+  moving: Footprint,
+  move: Move,
+  fixed: Footprint,
+  at: Progress,
+  side: Length,
+) {
+  spec x = crossing(move.from.x, move.to.x, moving.along_x(), fixed.along_x(), side)
+  spec y = crossing(move.from.y, move.to.y, moving.along_y(), fixed.along_y(), side)
+  claim is_over_at(moving, move, fixed, at, side)
+    == (at.whole > 0 and 0 <= at.done <= at.whole and x.includes(at) and y.includes(at))
 }
 
 // A footprint's extent on one axis.
