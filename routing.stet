@@ -62,8 +62,25 @@ fn Deck.blockage(self, tool: Tool, point: Point) -> Refusal? {
 
 // The zones in which a detour's leg has to clear each item, with the deck's margin to the side.
 fn Deck.terrain_for(self, tool: Tool) -> Terrain {
+  claim result.ceiling == @ceiling
+  claim every move: Move {
+    every z: Int {
+      if is_along_an_axis(move) {
+        result.clears(move, z) == @clears(@labware, tool, move, z, @margin)
+      }
+    }
+  }
+
   var zones = List<Zone>()
-  for item in @labware {
+  for at, item in @labware {
+    invariant every move: Move {
+      every z: Int {
+        if is_along_an_axis(move) and z >= @margin + tool.full_length() {
+          clears_all(zones, move, z) == @clears(@labware[..at], tool, move, z, @margin)
+        }
+      }
+    }
+
     height = item.height + @margin_for(item.name) + tool.full_length()
     zones.push(Zone.around(item.footprint, tool.footprint, @margin, height))
     if tool.load is :carrying(load) {

@@ -13,7 +13,7 @@ import ./detour
 import ./grid
 import ./shrunk { ShrunkMargins }
 import ./sweep
-import ./terrain { Terrain, Zone }
+import ./terrain { Terrain, Zone, clears_all, is_along_an_axis }
 
 // Only the marked function shrinks a margin, so that a lab's ban on it leaves no other way.
 claim never uses ShrunkMargins.set except [Deck.shrink_margin]
