@@ -1,7 +1,9 @@
 // Finds the best detour, by Dijkstra's search of the grid.
-import ./grid { Grid, Reach, Stop }
-import ./sweep { Length, Move, Point }
-import ./terrain { Terrain }
+part proofs/detour
+
+import ./grid { Grid, Reach, Stop, runs_along }
+import ./sweep { Length, Move, Point, max_length }
+import ./terrain { Terrain, is_along_an_axis }
 
 // A straight move, and the gantry's Z for the whole of it.
 pub data Leg { move: Move, height: Length }
@@ -24,6 +26,8 @@ fn is_cheaper(a: Trail, b: Trail) -> Bool { a.cost.is_below(b.cost) }
 
 // The current leg is left out until it has gone somewhere.
 fn Trail.legs(self) -> List<Leg> {
+  claim result == @legs_so_far()
+
   var legs = copy @finished.value
   if @leg.move.from != @leg.move.to { legs.push(@leg) }
   legs
@@ -31,6 +35,8 @@ fn Trail.legs(self) -> List<Leg> {
 
 // Goes on to a neighboring stop, unless the leg would then be refused.
 fn Trail.step_to(self, stop: Stop, point: Point, terrain: Terrain) -> Trail? {
+  proved require @cost.is_within_steps(1 << 56)
+
   here = @leg.move.to
   is_turn = stop.axis != @stop.axis
   move = Move { from: if is_turn { here } else { @leg.move.from }, to: point }
@@ -47,11 +53,37 @@ fn Trail.step_to(self, stop: Stop, point: Point, terrain: Terrain) -> Trail? {
   }
 }
 
+// Adds the trails that go one step further than this one, to stops that aren't settled.
+fn Trail.branch(
+  self,
+  grid: Grid,
+  terrain: Terrain,
+  settled: Map<Stop, Cost>,
+  edit waiting: Heap<Trail>,
+) {
+  proved require grid.has(@stop), @cost.is_within_steps(settled.size - 1)
+  claim every trail in waiting.items() {
+    (old waiting).items().has(trail) or @leads_to(trail, grid, terrain)
+  }
+
+  for stop in grid.neighbors(@stop) {
+    invariant every trail in waiting.items() {
+      (old waiting).items().has(trail) or @leads_to(trail, grid, terrain)
+    }
+
+    if settled.has(stop) { continue }
+    if @step_to(stop, grid.point(stop), terrain) is some(next) { waiting.push(next, is_cheaper) }
+  }
+}
+
 pub fn distance(a: Point, b: Point) -> Int { (a.x - b.x).abs() + (a.y - b.y).abs() }
 
 // Returns the shortest detour, with ties going to the fewest legs and then to the lowest, or none
-// if there's no detour at all. Both ends of the move have to be in reach.
+// if there's no detour at all.
 pub fn best_detour(terrain: Terrain, reach: Reach, move: Move) -> List<Leg>? {
+  proved require reach.has(move.from), reach.has(move.to)
+  claim if result is some(legs) { is_detour(terrain, reach, move, legs) }
+
   grid = Grid.new(terrain, reach, move)
   start = grid.stop_at(move.from)
   nowhere = Move { from: move.from, to: move.from }
@@ -68,16 +100,51 @@ pub fn best_detour(terrain: Terrain, reach: Reach, move: Move) -> List<Leg>? {
   waiting.push(Trail { ..first, stop: start.turned() }, is_cheaper)
   waiting.push(first, is_cheaper)
   while waiting.pop(is_cheaper) is some(trail) {
+    invariant every each in waiting.items() {
+      each.is_sound(grid, terrain, reach, move.from) and each.cost.is_within_steps(settled.size)
+    }
+
+    invariant every stop, _ in settled { grid.has(stop) }
+    invariant settled.size <= 2 * grid.xs.size * grid.ys.size
+    decreases (2 * grid.xs.size * grid.ys.size - settled.size, waiting.size)
+
+    proof legs_are_a_detour(trail, grid, terrain, reach, move.from)
     if settled.has(trail.stop) { continue }
     if trail.leg.move.to == move.to { return trail.legs() }
     settled[trail.stop] = trail.cost
-    for stop in grid.neighbors(trail.stop) {
-      if settled.has(stop) { continue }
-      if trail.step_to(stop, grid.point(stop), terrain) is some(next) {
-        waiting.push(next, is_cheaper)
+    proof stops_are_few(grid, settled.keys())
+    trail.branch(grid, terrain, settled, edit waiting)
+    prove every next in waiting.items() {
+      if trail.leads_to(next, grid, terrain) {
+        next.is_sound(grid, terrain, reach, move.from) and next.cost.is_within_steps(settled.size)
       }
+    } by {
+      a_step_is_sound(trail, next, grid, terrain, reach, move.from)
     }
   }
 
   none
+}
+
+// The rule for a detour, with each leg at the height that the terrain gives it.
+pub spec fn is_detour(terrain: Terrain, reach: Reach, move: Move, legs: [Leg]) -> Bool {
+  joins_up(legs, move) and every leg in legs {
+    is_fit_for_a_detour(leg.move, reach) and terrain.is_right_height(leg.move, leg.height)
+  }
+}
+
+// Whether the legs lead from the move's start to its end, each beginning where the last finished.
+pub spec fn joins_up(legs: [Leg], move: Move) -> Bool {
+  if legs.is_empty() { return move.from == move.to }
+  legs[0].move.from == move.from
+    and legs[legs.size - 1].move.to == move.to
+    and every i in 1..legs.size { legs[i].move.from == legs[i - 1].move.to }
+}
+
+pub spec fn is_fit_for_a_detour(move: Move, reach: Reach) -> Bool {
+  is_along_an_axis(move) and move.from != move.to and reach.has(move.from) and reach.has(move.to)
+}
+
+pub spec fn total_length(legs: [Leg]) -> Int {
+  legs.sum(leg => distance(leg.move.from, leg.move.to))
 }

@@ -27,6 +27,11 @@ pub fn Stop.turned(self) -> Stop {
 pub data Grid { xs: List<Coordinate>, ys: List<Coordinate> }
 
 pub fn Grid.new(terrain: Terrain, reach: Reach, move: Move) -> Grid {
+  proved require reach.has(move.from), reach.has(move.to)
+  claim result.fits(terrain, reach)
+    and result.has_crossing(move.from)
+    and result.has_crossing(move.to)
+
   Grid {
     xs: lines_beside(
       terrain.zones.map(zone => zone.x),
@@ -54,8 +59,16 @@ fn lines_beside(
   least: Coordinate,
   most: Coordinate,
 ) -> List<Coordinate> {
+  proved require least <= from <= most, least <= to <= most
+  claim are_rising_within(result, least, most) and result.has(from) and result.has(to)
+  claim every zone in zones { flank(result, zone, least, most) }
+
   var lines: List<Coordinate> = [from, to]
-  for zone in zones {
+  for at, zone in zones {
+    invariant lines.has(from) and lines.has(to)
+    invariant every line in lines { least <= line <= most }
+    invariant every done in zones[..at] { flank(lines, done, least, most) }
+
     if least <= zone.low - 1 <= most { lines.push(zone.low - 1) }
     if least <= zone.high + 1 <= most { lines.push(zone.high + 1) }
   }
@@ -67,12 +80,17 @@ fn lines_beside(
 
 // The stop at one of the move's ends, running along X.
 pub fn Grid.stop_at(self, point: Point) -> Stop {
+  proved require @has_crossing(point)
+  claim @has(result) and @point(result) == point
+
   along = @xs.find(point.x) else panic("each end has a line")
   across = @ys.find(point.y) else panic("each end has a line")
   Stop { axis: :x, along, across }
 }
 
 pub fn Grid.point(self, stop: Stop) -> Point {
+  proved require @has(stop)
+
   match stop.axis {
     :x => Point { x: @xs[stop.along], y: @ys[stop.across] }
     :y => Point { x: @xs[stop.across], y: @ys[stop.along] }
@@ -82,9 +100,58 @@ pub fn Grid.point(self, stop: Stop) -> Point {
 // Where the gantry can go in one step: round the corner, or to the next crossing in either
 // direction.
 pub fn Grid.neighbors(self, stop: Stop) -> List<Stop> {
+  proved require @has(stop)
+  claim every next in result { @are_neighbors(stop, next) }
+  claim every next: Stop {
+    if @are_neighbors(stop, next) { result.has(next) }
+  }
+
   crossings = if stop.axis == :x { @xs.size } else { @ys.size }
   var stops: List<Stop> = [stop.turned()]
   if stop.along > 0 { stops.push(Stop { ..stop, along: stop.along - 1 }) }
   if stop.along + 1 < crossings { stops.push(Stop { ..stop, along: stop.along + 1 }) }
   stops
+}
+
+pub spec fn Grid.has(self, stop: Stop) -> Bool {
+  match stop.axis {
+    :x => stop.along < @xs.size and stop.across < @ys.size
+    :y => stop.across < @xs.size and stop.along < @ys.size
+  }
+}
+
+pub spec fn runs_along(move: Move, axis: Axis) -> Bool {
+  if axis == :x { move.from.y == move.to.y } else { move.from.x == move.to.x }
+}
+
+pub spec fn Grid.has_crossing(self, point: Point) -> Bool { @xs.has(point.x) and @ys.has(point.y) }
+
+pub spec fn Grid.are_neighbors(self, stop: Stop, next: Stop) -> Bool {
+  is_beside =
+    next.axis == stop.axis and next.across == stop.across and (next.along - stop.along).abs() == 1
+  @has(stop) and @has(next) and (next == stop.turned() or is_beside)
+}
+
+// Whether the lines are in order and in reach, and include those beside each zone.
+pub spec fn Grid.fits(self, terrain: Terrain, reach: Reach) -> Bool {
+  are_rising_within(@xs, reach.min_x, reach.max_x)
+    and are_rising_within(@ys, reach.min_y, reach.max_y)
+    and every zone in terrain.zones {
+      flank(@xs, zone.x, reach.min_x, reach.max_x) and flank(@ys, zone.y, reach.min_y, reach.max_y)
+    }
+}
+
+pub spec fn are_rising_within(lines: [Coordinate], least: Int, most: Int) -> Bool {
+  every i, line in lines {
+    least <= line <= most and every j in 0..i { lines[j] < line }
+  }
+}
+
+pub spec fn flank(lines: [Coordinate], zone: Interval, least: Int, most: Int) -> Bool {
+  (if least <= zone.low - 1 <= most {
+    any line in lines { line == zone.low - 1 }
+  })
+    and (if least <= zone.high + 1 <= most {
+      any line in lines { line == zone.high + 1 }
+    })
 }

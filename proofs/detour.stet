@@ -1,0 +1,97 @@
+// Why the search finds a detour, and the best one.
+part of detour
+
+// Each step adds a bounded amount, so no cost overflows.
+spec fn Cost.is_within_steps(self, steps: Int) -> Bool {
+  0 <= @length <= steps * 4 * max_length and 0 <= @legs <= steps + 1
+}
+
+// Whether the trail really leads from the start to its stop, for no more than its cost.
+spec fn Trail.is_sound(self, grid: Grid, terrain: Terrain, reach: Reach, start: Point) -> Bool {
+  grid.has(@stop)
+    and @leg.move.to == grid.point(@stop)
+    and runs_along(@leg.move, @stop.axis)
+    and reach.has(@leg.move.from)
+    and terrain.is_right_height(@leg.move, @leg.height)
+    and is_detour(terrain, reach, Move { from: start, to: @leg.move.from }, @finished.value)
+    and total_length(@finished.value) + distance(@leg.move.from, @leg.move.to) <= @cost.length
+    and @finished.value.size < @cost.legs
+    and @leg.height <= @cost.highest
+    and every leg in @finished.value { leg.height <= @cost.highest }
+}
+
+// Whether `next` is this trail with one more step.
+spec fn Trail.leads_to(self, next: Trail, grid: Grid, terrain: Terrain) -> Bool {
+  if not grid.are_neighbors(@stop, next.stop) { return false }
+  here = @leg.move.to
+  point = grid.point(next.stop)
+  is_turn = next.stop.axis != @stop.axis
+  next.leg.move == Move { from: if is_turn { here } else { @leg.move.from }, to: point }
+    and terrain.is_right_height(next.leg.move, next.leg.height)
+    and next.cost.length == @cost.length + distance(here, point)
+    and next.cost.legs == @cost.legs + Int(is_turn)
+    and next.cost.highest == max(@cost.highest, next.leg.height)
+    and next.finished.value == if is_turn { @legs_so_far() } else { @finished.value }
+}
+
+spec fn Trail.legs_so_far(self) -> [Leg] {
+  if @leg.move.from == @leg.move.to { @finished.value } else { @finished.value + [@leg] }
+}
+
+proof fn legs_are_a_detour(trail: Trail, grid: Grid, terrain: Terrain, reach: Reach, start: Point) {
+  require grid.fits(terrain, reach), trail.is_sound(grid, terrain, reach, start)
+
+  spec legs = trail.legs_so_far()
+  claim is_detour(terrain, reach, Move { from: start, to: trail.leg.move.to }, legs)
+  claim total_length(legs) <= trail.cost.length and legs.size <= trail.cost.legs
+  claim every leg in legs { leg.height <= trail.cost.highest }
+}
+
+proof fn a_step_is_sound(
+  trail: Trail,
+  next: Trail,
+  grid: Grid,
+  terrain: Terrain,
+  reach: Reach,
+  start: Point,
+) {
+  require grid.fits(terrain, reach), trail.is_sound(grid, terrain, reach, start)
+  require trail.leads_to(next, grid, terrain)
+  claim next.is_sound(grid, terrain, reach, start)
+
+  legs_are_a_detour(trail, grid, terrain, reach, start)
+}
+
+// The search ends because there are only so many stops to settle.
+proof fn stops_are_few(grid: Grid, stops: [Stop]) {
+  require every i, stop in stops {
+    grid.has(stop) and every j in 0..i { stops[j] != stop }
+  }
+
+  claim stops.size <= 2 * grid.xs.size * grid.ys.size
+
+  prove every a in stops {
+    every b in stops { a == b or number_of(a, grid) != number_of(b, grid) }
+  } by {
+    numbers_differ(a, b, grid)
+  }
+
+  prove every stop in stops { 0 <= number_of(stop, grid) < 2 * grid.xs.size * grid.ys.size } by {
+    numbers_differ(stop, stop, grid)
+  }
+
+  pigeonhole_in_range(stops, stop => number_of(stop, grid), 0, 2 * grid.xs.size * grid.ys.size)
+}
+
+spec fn number_of(stop: Stop, grid: Grid) -> Int {
+  match stop.axis {
+    :x => 2 * (stop.along * grid.ys.size + stop.across)
+    :y => 2 * (stop.across * grid.ys.size + stop.along) + 1
+  }
+}
+
+proof fn numbers_differ(a: Stop, b: Stop, grid: Grid) {
+  require grid.has(a), grid.has(b)
+  claim a == b or number_of(a, grid) != number_of(b, grid)
+  claim 0 <= number_of(a, grid) < 2 * grid.xs.size * grid.ys.size
+}
