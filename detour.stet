@@ -1,7 +1,7 @@
 // Finds the best detour, by Dijkstra's search of the grid.
 part proofs/detour
 
-import ./grid { Grid, Reach, Stop, runs_along }
+import ./grid { Grid, Reach, Stop, distance, runs_along }
 import ./sweep { Length, Move, Point, max_length }
 import ./terrain { Terrain, is_along_an_axis }
 
@@ -75,8 +75,6 @@ fn Trail.branch(
     if @step_to(stop, grid.point(stop), terrain) is some(next) { waiting.push(next, is_cheaper) }
   }
 }
-
-pub fn distance(a: Point, b: Point) -> Int { (a.x - b.x).abs() + (a.y - b.y).abs() }
 
 // Returns the shortest detour, with ties going to the fewest legs and then to the lowest, or none
 // if there's no detour at all.

@@ -1,6 +1,9 @@
 // The few lines that a best detour needs. A leg that's on none of them can slide sideways until it
 // is, without entering a zone or making the detour longer. So the search takes the same time
 // however many micrometres the deck spans.
+
+part proofs/grid
+
 import ./sweep { Coordinate, Move, Point }
 import ./terrain { Interval, Terrain, Zone }
 
@@ -11,6 +14,9 @@ pub data Reach { min_x: Coordinate, max_x: Coordinate, min_y: Coordinate, max_y:
 pub fn Reach.has(self, point: Point) -> Bool {
   @min_x <= point.x <= @max_x and @min_y <= point.y <= @max_y
 }
+
+// The distance by way of one corner.
+pub fn distance(a: Point, b: Point) -> Int { (a.x - b.x).abs() + (a.y - b.y).abs() }
 
 pub type Axis = x | y
 
