@@ -1,7 +1,10 @@
 // Finds the best detour, by Dijkstra's search of the grid.
-part proofs/detour
+part proofs/best, proofs/detour
 
-import ./grid { Grid, Reach, Stop, distance, runs_along }
+import ./grid {
+  Grid, Reach, Stop, a_stop_can_follow, a_stop_is_beside_only_its_own_crossing, distance,
+  following_needs_no_more_height, runs_along,
+}
 import ./sweep { Length, Move, Point, max_length }
 import ./terrain { Terrain, is_along_an_axis }
 
@@ -61,26 +64,45 @@ fn Trail.branch(
   settled: Map<Stop, Cost>,
   edit waiting: Heap<Trail>,
 ) {
-  proved require grid.has(@stop), @cost.is_within_steps(settled.size - 1)
-  claim every trail in waiting.items() {
-    (old waiting).items().has(trail) or @leads_to(trail, grid, terrain)
+  proved require @is_on(grid, terrain), @cost.is_within_steps(settled.size - 1)
+  proved require is_heap(waiting.items(), is_cheaper)
+  claim is_heap(waiting.items(), is_cheaper)
+  claim @adds_only_its_steps((old waiting).items(), waiting.items(), grid, terrain)
+  claim every stop: Stop {
+    settled.has(stop) or @has_tried(stop, waiting.items(), grid, terrain)
   }
 
-  for stop in grid.neighbors(@stop) {
-    invariant every trail in waiting.items() {
-      (old waiting).items().has(trail) or @leads_to(trail, grid, terrain)
+  stops = grid.neighbors(@stop)
+  for at, stop in stops {
+    invariant is_heap(waiting.items(), is_cheaper)
+    invariant @adds_only_its_steps((old waiting).items(), waiting.items(), grid, terrain)
+    invariant every done in stops[..at] {
+      settled.has(done) or @has_tried(done, waiting.items(), grid, terrain)
     }
 
     if settled.has(stop) { continue }
-    if @step_to(stop, grid.point(stop), terrain) is some(next) { waiting.push(next, is_cheaper) }
+    spec before = waiting.items()
+    next = @step_to(stop, grid.point(stop), terrain) else {
+      proof a_refused_step_is_impossible(self, stop, before, grid, terrain)
+      continue
+    }
+
+    spec added = next
+    waiting.push(next, is_cheaper)
+    proof a_step_is_tried(self, added, before, waiting.items(), grid, terrain)
   }
 }
 
 // Returns the shortest detour, with ties going to the fewest legs and then to the lowest, or none
 // if there's no detour at all.
 pub fn best_detour(terrain: Terrain, reach: Reach, move: Move) -> List<Leg>? {
-  proved require reach.has(move.from), reach.has(move.to)
+  proved require reach.has(move.from), reach.has(move.to), move.from != move.to
   claim if result is some(legs) { is_detour(terrain, reach, move, legs) }
+  claim every rival: List<Leg> {
+    if is_way_round(terrain, reach, move, rival) {
+      result is some(legs) and score_of(legs).is_at_most(score_of(rival))
+    }
+  }
 
   grid = Grid.new(terrain, reach, move)
   start = grid.stop_at(move.from)
@@ -97,21 +119,58 @@ pub fn best_detour(terrain: Terrain, reach: Reach, move: Move) -> List<Leg>? {
   var settled = Map<Stop, Cost>(), waiting = Heap<Trail>()
   waiting.push(Trail { ..first, stop: start.turned() }, is_cheaper)
   waiting.push(first, is_cheaper)
-  while waiting.pop(is_cheaper) is some(trail) {
+  loop {
+    invariant is_heap(waiting.items(), is_cheaper)
     invariant every each in waiting.items() {
       each.is_sound(grid, terrain, reach, move.from) and each.cost.is_within_steps(settled.size)
     }
 
-    invariant every stop, _ in settled { grid.has(stop) }
+    invariant settles_in_order(settled, waiting.items())
+    invariant has_started(start, height, settled, waiting.items())
+    invariant is_explored(grid, terrain, move.to, settled, waiting.items())
     invariant settled.size <= 2 * grid.xs.size * grid.ys.size
     decreases (2 * grid.xs.size * grid.ys.size - settled.size, waiting.size)
 
-    proof legs_are_a_detour(trail, grid, terrain, reach, move.from)
-    if settled.has(trail.stop) { continue }
-    if trail.leg.move.to == move.to { return trail.legs() }
+    spec settled_before = settled
+    spec before = waiting.items()
+    prove every rival: List<Leg> {
+      if is_way_round(terrain, reach, move, rival) { has_one_within(before, score_of(rival)) }
+    } by {
+      every_rival_is_matched(grid, terrain, reach, move, start, height, settled, before, rival)
+    }
+
+    trail = try waiting.pop(is_cheaper)
+    spec rest = waiting.items()
+    prove is_cheapest_of(trail, before, rest)
+    if settled.has(trail.stop) {
+      proof skipping_loses_nothing(
+        trail, settled, before, rest, grid, terrain, move.to, start, height,
+      )
+      continue
+    }
+
+    if trail.leg.move.to == move.to {
+      proof legs_are_a_detour(trail, grid, terrain, reach, move.from)
+      prove score_of(trail.legs_so_far()).is_at_most(trail.cost.score())
+      return trail.legs()
+    }
+
     settled[trail.stop] = trail.cost
     proof stops_are_few(grid, settled.keys())
     trail.branch(grid, terrain, settled, edit waiting)
+    proof settling_loses_nothing(
+      trail,
+      settled_before,
+      settled,
+      before,
+      rest,
+      waiting.items(),
+      grid,
+      terrain,
+      move.to,
+      start,
+      height,
+    )
     prove every next in waiting.items() {
       if trail.leads_to(next, grid, terrain) {
         next.is_sound(grid, terrain, reach, move.from) and next.cost.is_within_steps(settled.size)
@@ -120,8 +179,6 @@ pub fn best_detour(terrain: Terrain, reach: Reach, move: Move) -> List<Leg>? {
       a_step_is_sound(trail, next, grid, terrain, reach, move.from)
     }
   }
-
-  none
 }
 
 // The rule for a detour, with each leg at the height that the terrain gives it.
@@ -145,4 +202,36 @@ pub spec fn is_fit_for_a_detour(move: Move, reach: Reach) -> Bool {
 
 pub spec fn total_length(legs: [Leg]) -> Int {
   legs.sum(leg => distance(leg.move.from, leg.move.to))
+}
+
+// A rival to the best detour. Its legs may go nowhere, or be higher than they need to be.
+pub spec fn is_way_round(terrain: Terrain, reach: Reach, move: Move, legs: [Leg]) -> Bool {
+  joins_up(legs, move) and every leg in legs {
+    is_along_an_axis(leg.move)
+      and reach.has(leg.move.from)
+      and reach.has(leg.move.to)
+      and terrain.clears(leg.move, leg.height)
+      and leg.height <= terrain.ceiling
+  }
+}
+
+// What detours are compared by, in this order.
+pub spec data Score { length: Int, legs: Int, highest: Int }
+
+pub spec fn Score.is_at_most(self, other: Score) -> Bool {
+  @length < other.length
+    or (@length == other.length
+      and (@legs < other.legs or (@legs == other.legs and @highest <= other.highest)))
+}
+
+pub spec fn score_of(legs: [Leg]) -> Score {
+  Score { length: total_length(legs), legs: legs.size, highest: highest_of(legs) }
+}
+
+pub spec fn highest_of(legs: [Leg]) -> Int {
+  claim every leg in legs { leg.height <= result }
+  claim result == 0 or any leg in legs { leg.height == result }
+
+  last = legs.last() else return 0
+  max(highest_of(legs[..legs.size - 1]), last.height)
 }

@@ -9,7 +9,7 @@ pub type Extent = Int where -4 * max_length <= it <= 4 * max_length
 pub type Height = Extent where it >= 0
 
 // From low to high on one axis, ends included.
-pub data Interval { low: Extent, high: Extent }
+pub data Interval { low: Extent, high: Extent } where low <= high
 
 // While the gantry is in this rectangle, it has to be at `height` or above.
 pub data Zone { x: Interval, y: Interval, height: Height }

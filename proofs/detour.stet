@@ -6,17 +6,22 @@ spec fn Cost.is_within_steps(self, steps: Int) -> Bool {
   0 <= @length <= steps * 4 * max_length and 0 <= @legs <= steps + 1
 }
 
-// Whether the trail really leads from the start to its stop, for no more than its cost.
-spec fn Trail.is_sound(self, grid: Grid, terrain: Terrain, reach: Reach, start: Point) -> Bool {
+// Whether the trail's current leg runs to its stop, at the right height.
+spec fn Trail.is_on(self, grid: Grid, terrain: Terrain) -> Bool {
   grid.has(@stop)
     and @leg.move.to == grid.point(@stop)
     and runs_along(@leg.move, @stop.axis)
-    and reach.has(@leg.move.from)
     and terrain.is_right_height(@leg.move, @leg.height)
+    and @leg.height <= @cost.highest
+}
+
+// Whether the trail really leads from the start to its stop, for no more than its cost.
+spec fn Trail.is_sound(self, grid: Grid, terrain: Terrain, reach: Reach, start: Point) -> Bool {
+  @is_on(grid, terrain)
+    and reach.has(@leg.move.from)
     and is_detour(terrain, reach, Move { from: start, to: @leg.move.from }, @finished.value)
     and total_length(@finished.value) + distance(@leg.move.from, @leg.move.to) <= @cost.length
     and @finished.value.size < @cost.legs
-    and @leg.height <= @cost.highest
     and every leg in @finished.value { leg.height <= @cost.highest }
 }
 
