@@ -31,11 +31,18 @@ RouteRefusal is Shown {
 
 // Returns one routing for each move, in order. A refused move doesn't affect the others.
 pub fn Deck.route(self, tool: Tool, reach: Reach, moves: [Move]) -> List<Routing> {
+  claim result.size == moves.size
+
+  // So the laws in proved.stet, which are about one move, hold for a whole list too.
+  claim every i, move in moves { result[i] == @route_move(tool, reach, move) }
+
   moves.map(move => @route_move(tool, reach, move))
 }
 
 // Goes straight if `plan_move` allows that, and otherwise takes the best detour.
 pub fn Deck.route_move(self, tool: Tool, reach: Reach, move: Move) -> Routing {
+  claim @is_right_routing(tool, reach, move, result)
+
   if not reach.has(move.from) { return :refused(:out_of_reach(:start, move.from, reach)) }
   if not reach.has(move.to) { return :refused(:out_of_reach(:end, move.to, reach)) }
 
@@ -47,13 +54,24 @@ pub fn Deck.route_move(self, tool: Tool, reach: Reach, move: Move) -> Routing {
   if @blockage(tool, move.from) is some(refusal) { return :refused(:blocked(:start, refusal)) }
   if @blockage(tool, move.to) is some(refusal) { return :refused(:blocked(:end, refusal)) }
 
-  legs = detour.best_detour(@terrain_for(tool), reach, move)
-    else return :refused(:no_way_round(straight))
+  proof widening_frees_no_point(self, tool, move.from)
+  terrain = @terrain_for(tool)
+  prove every legs: List<Leg> {
+    @is_detour(tool, reach, move, legs) == detour.is_detour(terrain, reach, move, legs)
+      and (if @is_detour(tool, reach, move, legs) {
+        detour.is_way_round(terrain, reach, move, legs)
+      })
+  }
+
+  legs = detour.best_detour(terrain, reach, move) else return :refused(:no_way_round(straight))
   :route(legs)
 }
 
 // Why a detour can't begin or finish at this point, if it can't.
 fn Deck.blockage(self, tool: Tool, point: Point) -> Refusal? {
+  claim if result is some(refusal) { @is_blocked_by(refusal, tool, point) }
+  claim (result is none) == @has_room_at(tool, point)
+
   match @plan_widened(tool, Move { from: point, to: point }, side: @margin) {
     :travel_at(_) => none
     :refused(refusal) => refusal
@@ -89,4 +107,75 @@ fn Deck.terrain_for(self, tool: Tool) -> Terrain {
   }
 
   Terrain { floor: @margin + tool.full_length(), ceiling: @ceiling, zones }
+}
+
+// The rule for a routing: the first of these that applies.
+pub spec fn Deck.is_right_routing(
+  self,
+  tool: Tool,
+  reach: Reach,
+  move: Move,
+  routing: Routing,
+) -> Bool {
+  if not reach.has(move.from) {
+    return routing == :refused(:out_of_reach(:start, move.from, reach))
+  }
+
+  if not reach.has(move.to) {
+    return routing == :refused(:out_of_reach(:end, move.to, reach))
+  }
+
+  if @clears(@labware, tool, move, @ceiling, side: 0) {
+    return routing is :route([leg])
+      and leg.move == move
+      and @is_right_verdict(tool, move, :travel_at(leg.height))
+  }
+
+  if not @has_room_at(tool, move.from) {
+    return routing is :refused(:blocked(:start, refusal))
+      and @is_blocked_by(refusal, tool, move.from)
+  }
+
+  if not @has_room_at(tool, move.to) {
+    return routing is :refused(:blocked(:end, refusal)) and @is_blocked_by(refusal, tool, move.to)
+  }
+
+  if routing is :route(legs) { return @is_best_detour(tool, reach, move, legs) }
+  routing is :refused(:no_way_round(refusal))
+    and @is_right_verdict(tool, move, :refused(refusal))
+    and every legs: List<Leg> { not @is_detour(tool, reach, move, legs) }
+}
+
+pub spec fn Deck.has_room_at(self, tool: Tool, point: Point) -> Bool {
+  @clears(@labware, tool, Move { from: point, to: point }, @ceiling, side: @margin)
+}
+
+pub spec fn Deck.is_blocked_by(self, refusal: Refusal, tool: Tool, point: Point) -> Bool {
+  @is_right_if_widened(tool, Move { from: point, to: point }, :refused(refusal), side: @margin)
+}
+
+pub spec fn Deck.is_detour(self, tool: Tool, reach: Reach, move: Move, legs: [Leg]) -> Bool {
+  not legs.is_empty() and joins_up(legs, move) and every leg in legs {
+    is_fit_for_a_detour(leg.move, reach)
+      and @is_right_if_widened(tool, leg.move, :travel_at(leg.height), side: @margin)
+  }
+}
+
+pub spec fn Deck.is_best_detour(self, tool: Tool, reach: Reach, move: Move, legs: [Leg]) -> Bool {
+  @is_detour(tool, reach, move, legs) and every rival: List<Leg> {
+    if @is_detour(tool, reach, move, rival) { score_of(legs).is_at_most(score_of(rival)) }
+  }
+}
+
+// So a move that goes nowhere is either straight or blocked, and never needs a detour.
+proof fn widening_frees_no_point(deck: Deck, tool: Tool, point: Point) {
+  claim if deck.has_room_at(tool, point) {
+    deck.clears(deck.labware, tool, Move { from: point, to: point }, deck.ceiling, side: 0)
+  }
+
+  prove every item in deck.labware {
+    if tool.sweeps(Move { from: point, to: point }, item, 0) {
+      tool.sweeps(Move { from: point, to: point }, item, deck.margin)
+    }
+  }
 }

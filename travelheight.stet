@@ -9,7 +9,7 @@ must be proved
 must not panic
 must terminate
 
-import ./detour
+import ./detour { is_fit_for_a_detour, joins_up, score_of }
 import ./grid
 import ./shrunk { ShrunkMargins }
 import ./sweep
