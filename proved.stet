@@ -4,9 +4,15 @@
 // The same line in travelheight.stet doesn't reach this file.
 must be proved
 
+part proofs/laws
+
 import json { Json }
-import ./sweep { Progress, is_over_at }
-import ./travelheight { Deck, Footprint, Labware, Length, Margin, Move, Tool }
+import ./detour { total_length }
+import ./sweep { Progress, is_ever_over, is_over_at }
+import ./terrain { Zone, is_along_an_axis }
+import ./travelheight {
+  Deck, Footprint, Labware, Leg, Length, Margin, Move, Point, Reach, Routing, Tool,
+}
 
 // Neither the tool nor its load ever comes within an item's margin of what's beneath it. Whatever
 // has been shrunk, that leaves half a millimetre.
@@ -14,8 +20,8 @@ pub proof fn nothing_is_hit(deck: Deck, tool: Tool, move: Move, item: Labware, a
   require deck.labware.has(item)
 
   claim if deck.plan_move(tool, move) is :travel_at(z) {
-    keeps_gap(tool, move, z, item, at, deck.margin_for(item.name))
-      and keeps_gap(tool, move, z, item, at, 500)
+    keeps_gap(tool, move, z, item, at, deck.margin_for(item.name), side: 0)
+      and keeps_gap(tool, move, z, item, at, 500, side: 0)
   }
 }
 
@@ -40,7 +46,9 @@ pub proof fn an_unshrunk_deck_keeps_5_mm(
   require labware.has(item)
 
   claim if Deck.new(ceiling, labware, margin) returns deck {
-    if deck.plan_move(tool, move) is :travel_at(z) { keeps_gap(tool, move, z, item, at, 5_000) }
+    if deck.plan_move(tool, move) is :travel_at(z) {
+      keeps_gap(tool, move, z, item, at, 5_000, side: 0)
+    }
   }
 }
 
@@ -60,7 +68,7 @@ pub proof fn shrinking_endangers_no_other_item(
   claim if shrunk(deck, deck.labware[chosen].name, margin) returns after {
     item = deck.labware[other]
     if after.plan_move(tool, move) is :travel_at(z) {
-      keeps_gap(tool, move, z, item, at, deck.margin_for(item.name))
+      keeps_gap(tool, move, z, item, at, deck.margin_for(item.name), side: 0)
     }
   }
 }
@@ -68,21 +76,21 @@ pub proof fn shrinking_endangers_no_other_item(
 // If some height under the ceiling has room for a move, it's neither refused nor sent any higher.
 // A planner that refused everything, or always climbed to the ceiling, would keep the laws above.
 pub proof fn no_room_is_wasted(deck: Deck, tool: Tool, move: Move, z: Int) {
-  require z <= deck.ceiling, has_room(deck, tool, move, z)
+  require z <= deck.ceiling, has_room(deck, tool, move, z, side: 0)
 
   claim deck.plan_move(tool, move) is :travel_at(planned) and planned <= z
 }
 
 // Whether the lowest point of the tool and its load keeps its margin from the deck, and at every
-// moment from whatever is beneath either of them.
-spec fn has_room(deck: Deck, tool: Tool, move: Move, z: Int) -> Bool {
+// moment from whatever is beneath either of them, or within `side` of that.
+spec fn has_room(deck: Deck, tool: Tool, move: Move, z: Int, side: Length) -> Bool {
   bottom = lowest_point(tool, z)
   load_footprint = if tool.load is :carrying(load) { load.footprint } else { tool.footprint }
   bottom >= deck.margin and every item in deck.labware {
     gap = deck.margin_for(item.name)
     every at: Progress {
-      bottom - surface_under(tool.footprint, move, item, at) >= gap
-        and bottom - surface_under(load_footprint, move, item, at) >= gap
+      bottom - surface_under(tool.footprint, move, item, at, side) >= gap
+        and bottom - surface_under(load_footprint, move, item, at, side) >= gap
     }
   }
 }
@@ -98,25 +106,41 @@ fn shrunk(deck: Deck, name: Str, margin: Int) -> Deck {
 }
 
 // Whether, at this moment of a move at height z, the tool and its load are each `gap` or more above
-// whatever is beneath them.
-spec fn keeps_gap(tool: Tool, move: Move, z: Int, item: Labware, at: Progress, gap: Int) -> Bool {
+// whatever is beneath them, or within `side` of that.
+spec fn keeps_gap(
+  tool: Tool,
+  move: Move,
+  z: Int,
+  item: Labware,
+  at: Progress,
+  gap: Int,
+  side: Length,
+) -> Bool {
   tool_bottom = z - tool.length
-  if tool_bottom - surface_under(tool.footprint, move, item, at) < gap { return false }
+  if tool_bottom - surface_under(tool.footprint, move, item, at, side) < gap { return false }
   :carrying(load) = tool.load else return true
-  tool_bottom - load.overhang - surface_under(load.footprint, move, item, at) >= gap
+  tool_bottom - load.overhang - surface_under(load.footprint, move, item, at, side) >= gap
 }
 
-spec fn surface_under(footprint: Footprint, move: Move, item: Labware, at: Progress) -> Int {
-  if is_over_at(footprint, move, item.footprint, at, side: 0) { item.height } else { 0 }
+spec fn surface_under(
+  footprint: Footprint,
+  move: Move,
+  item: Labware,
+  at: Progress,
+  side: Length,
+) -> Int {
+  if is_over_at(footprint, move, item.footprint, at, side) { item.height } else { 0 }
 }
 
 // The laws above all take "beneath" from `is_over_at`. So that a slip in it can't hide in them all,
-// this gives its plain meaning: at that moment, some one spot on the deck is in both footprints.
+// this gives its plain meaning: at that moment, some one spot on the deck is in both footprints,
+// once the moving one is wider by `side` on all four sides.
 pub proof fn beneath_means_sharing_a_spot(
   moving: Footprint,
   move: Move,
   fixed: Footprint,
   at: Progress,
+  side: Length,
 ) {
   // The gantry is at a weighted mean of the move's two ends.
   spec gantry = Spot {
@@ -127,29 +151,150 @@ pub proof fn beneath_means_sharing_a_spot(
   spec origin = Spot { x: 0, y: 0 }
   spec is_during_move = at.whole > 0 and 0 <= at.done <= at.whole
 
-  claim is_over_at(moving, move, fixed, at, side: 0)
+  claim is_over_at(moving, move, fixed, at, side)
     == (is_during_move and any spot: Spot {
-      covers(moving, gantry, spot, at.whole) and covers(fixed, origin, spot, at.whole)
+      covers(moving, side, gantry, spot, at.whole) and covers(fixed, 0, origin, spot, at.whole)
     })
 
   // If the two overlap, the front left corner of the overlap is such a spot.
   corner = Spot {
-    x: max(gantry.x + moving.x * at.whole, fixed.x * at.whole),
-    y: max(gantry.y + moving.y * at.whole, fixed.y * at.whole),
+    x: max(gantry.x + (moving.x - side) * at.whole, fixed.x * at.whole),
+    y: max(gantry.y + (moving.y - side) * at.whole, fixed.y * at.whole),
   }
 
-  prove if is_over_at(moving, move, fixed, at, side: 0) {
-    covers(moving, gantry, corner, at.whole) and covers(fixed, origin, corner, at.whole)
+  prove if is_over_at(moving, move, fixed, at, side) {
+    covers(moving, side, gantry, corner, at.whole) and covers(fixed, 0, origin, corner, at.whole)
   }
 }
 
 // A place on the deck. Its coordinates are multiplied by a scale, so that nothing is rounded.
 spec data Spot { x: Int, y: Int }
 
-// Whether a footprint that's measured from `base` includes the spot.
-spec fn covers(footprint: Footprint, base: Spot, spot: Spot, scale: Int) -> Bool {
-  0 <= spot.x - base.x - footprint.x * scale <= footprint.width * scale
-    and 0 <= spot.y - base.y - footprint.y * scale <= footprint.depth * scale
+// Whether a footprint that's measured from `base` includes the spot, or is within `side` of it.
+spec fn covers(footprint: Footprint, side: Int, base: Spot, spot: Spot, scale: Int) -> Bool {
+  -side * scale <= spot.x - base.x - footprint.x * scale <= (footprint.width + side) * scale
+    and -side * scale <= spot.y - base.y - footprint.y * scale <= (footprint.depth + side) * scale
+}
+
+// No leg of any route, straight or not, hits what's beneath it, the deck or the ceiling.
+pub proof fn a_route_hits_nothing(
+  deck: Deck,
+  tool: Tool,
+  reach: Reach,
+  move: Move,
+  item: Labware,
+  at: Progress,
+) {
+  claim if deck.route_move(tool, reach, move) returns :route(legs) {
+    every leg in legs {
+      leg.height <= deck.ceiling
+        and lowest_point(tool, leg.height) >= deck.margin
+        and (if deck.labware.has(item) {
+          keeps_gap(tool, leg.move, leg.height, item, at, deck.margin_for(item.name), side: 0)
+        })
+    }
+  }
+
+  prove every leg: Move {
+    if is_over_at(tool.footprint, leg, item.footprint, at, 0) {
+      is_over_at(tool.footprint, leg, item.footprint, at, deck.margin)
+    }
+  }
+
+  prove every leg: Move {
+    if tool.load is :carrying(load) and is_over_at(load.footprint, leg, item.footprint, at, 0) {
+      is_over_at(load.footprint, leg, item.footprint, at, deck.margin)
+    }
+  }
+}
+
+// Any route but the straight move itself also clears what's within the deck's own margin to the
+// side, which is 5 mm or more whatever has been shrunk.
+pub proof fn a_detour_grazes_nothing(
+  deck: Deck,
+  tool: Tool,
+  reach: Reach,
+  move: Move,
+  item: Labware,
+  at: Progress,
+) {
+  require deck.labware.has(item), deck.plan_move(tool, move) is :refused(_)
+
+  claim deck.margin >= 5_000
+  claim if deck.route_move(tool, reach, move) returns :route(legs) {
+    every leg in legs {
+      keeps_gap(tool, leg.move, leg.height, item, at, deck.margin_for(item.name), side: deck.margin)
+    }
+  }
+}
+
+// A leg is straight and the reach is a rectangle, so one with both ends in reach never leaves it.
+pub proof fn a_route_arrives_and_stays_in_reach(deck: Deck, tool: Tool, reach: Reach, move: Move) {
+  claim if deck.route_move(tool, reach, move) returns :route(legs) {
+    leads_within(reach, move, legs)
+  }
+}
+
+// If a lab could get round by hand, along the axes and with room to the side, it isn't refused for
+// any reason. And if it can't go straight, its own way is no shorter than the route.
+pub proof fn no_way_round_is_missed(
+  deck: Deck,
+  tool: Tool,
+  reach: Reach,
+  move: Move,
+  by_hand: List<Leg>,
+) {
+  require leads_within(reach, move, by_hand)
+  require every leg in by_hand {
+    (leg.move.from.x == leg.move.to.x or leg.move.from.y == leg.move.to.y)
+      and leg.height <= deck.ceiling
+      and has_room(deck, tool, leg.move, leg.height, side: deck.margin)
+  }
+
+  claim if deck.route_move(tool, reach, move) returns routing {
+    routing is :route(legs)
+      and (if deck.plan_move(tool, move) is :refused(_) { length_of(legs) <= length_of(by_hand) })
+  }
+
+  prove every leg in by_hand {
+    deck.clears(deck.labware, tool, leg.move, leg.height, side: deck.margin)
+      and deck.has_room_at(tool, leg.move.from)
+      and deck.has_room_at(tool, leg.move.to)
+  } by {
+    room_on_a_leg_is_room_at_its_ends(deck, tool, leg.move, leg.height)
+  }
+
+  prove deck.is_way_round(tool, reach, move, by_hand)
+  prove deck.has_room_at(tool, move.from) and deck.has_room_at(tool, move.to)
+
+  if deck.route_move(tool, reach, move) returns routing {
+    a_way_round_is_taken(deck, tool, reach, move, by_hand, routing)
+  }
+}
+
+// Routing never changes a move that a plan allows, so long as both its ends are in reach.
+pub proof fn an_allowed_move_stays_straight(deck: Deck, tool: Tool, reach: Reach, move: Move) {
+  require is_within(reach, move.from), is_within(reach, move.to)
+
+  claim if deck.plan_move(tool, move) is :travel_at(height) {
+    deck.route_move(tool, reach, move) is :route([leg]) and leg == Leg { move, height }
+  }
+}
+
+spec fn leads_within(reach: Reach, move: Move, legs: [Leg]) -> Bool {
+  legs.size >= 1 and legs[0].move.from == move.from and every i, leg in legs {
+    leg.move.to == (if i + 1 < legs.size { legs[i + 1].move.from } else { move.to })
+      and is_within(reach, leg.move.from)
+      and is_within(reach, leg.move.to)
+  }
+}
+
+spec fn is_within(reach: Reach, point: Point) -> Bool {
+  reach.min_x <= point.x <= reach.max_x and reach.min_y <= point.y <= reach.max_y
+}
+
+spec fn length_of(legs: [Leg]) -> Int {
+  legs.sum(leg => (leg.move.to.x - leg.move.from.x).abs() + (leg.move.to.y - leg.move.from.y).abs())
 }
 
 // Stands for a lab's own record.

@@ -58,9 +58,7 @@ pub fn Deck.route_move(self, tool: Tool, reach: Reach, move: Move) -> Routing {
   terrain = @terrain_for(tool)
   prove every legs: List<Leg> {
     @is_detour(tool, reach, move, legs) == detour.is_detour(terrain, reach, move, legs)
-      and (if @is_detour(tool, reach, move, legs) {
-        detour.is_way_round(terrain, reach, move, legs)
-      })
+      and @is_way_round(tool, reach, move, legs) == detour.is_way_round(terrain, reach, move, legs)
   }
 
   legs = detour.best_detour(terrain, reach, move) else return :refused(:no_way_round(straight))
@@ -143,7 +141,7 @@ pub spec fn Deck.is_right_routing(
   if routing is :route(legs) { return @is_best_detour(tool, reach, move, legs) }
   routing is :refused(:no_way_round(refusal))
     and @is_right_verdict(tool, move, :refused(refusal))
-    and every legs: List<Leg> { not @is_detour(tool, reach, move, legs) }
+    and every legs: List<Leg> { not @is_way_round(tool, reach, move, legs) }
 }
 
 pub spec fn Deck.has_room_at(self, tool: Tool, point: Point) -> Bool {
@@ -161,9 +159,20 @@ pub spec fn Deck.is_detour(self, tool: Tool, reach: Reach, move: Move, legs: [Le
   }
 }
 
+// Every detour is one of these, and so is one with legs that go nowhere or are needlessly high.
+pub spec fn Deck.is_way_round(self, tool: Tool, reach: Reach, move: Move, legs: [Leg]) -> Bool {
+  joins_up(legs, move) and every leg in legs {
+    is_along_an_axis(leg.move)
+      and reach.has(leg.move.from)
+      and reach.has(leg.move.to)
+      and @clears(@labware, tool, leg.move, leg.height, side: @margin)
+      and leg.height <= @ceiling
+  }
+}
+
 pub spec fn Deck.is_best_detour(self, tool: Tool, reach: Reach, move: Move, legs: [Leg]) -> Bool {
   @is_detour(tool, reach, move, legs) and every rival: List<Leg> {
-    if @is_detour(tool, reach, move, rival) { score_of(legs).is_at_most(score_of(rival)) }
+    if @is_way_round(tool, reach, move, rival) { score_of(legs).is_at_most(score_of(rival)) }
   }
 }
 
