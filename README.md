@@ -1,7 +1,8 @@
 # travelheight
 A Stet package that finds the lowest safe Z for each move of a liquid-handling robot. It clears
 everything that the tool and its load pass over, by a margin, and refuses a move that won't fit under
-the gantry's ceiling. All lengths are whole micrometres, and the results are exact.
+the gantry's ceiling. If you ask for a route, it finds a way round what's too tall to clear. All
+lengths are whole micrometres, and the results are exact.
 
 ## Using it
 Add it to your project, where DIR is this folder:
@@ -37,6 +38,8 @@ demo/main.stet is a longer example, which `stet run demo/main.stet` builds and r
 | `Deck.new(ceiling, labware, margin)` | Makes a deck, and fails if two items share a name. The margin is 5 mm if it's left out, and can't be less. |
 | `deck.plan(tool, moves)` | Returns `:travel_at(z)` or `:refused(refusal)` for each move. A refusal has the height that was needed, and the item in the way. |
 | `deck.plan_move(tool, move)` | The same for one move, which suits a load that changes between moves. |
+| `deck.route(tool, reach, moves)` | Returns `:route(legs)` or `:refused(refusal)` for each move, going round what's too tall. See below. |
+| `deck.route_move(tool, reach, move)` | The same for one move. |
 | `deck.margin_for(name)` | Returns the margin in force above an item. |
 | `deck.shrink_margin(name, margin)` | Gives one item a smaller margin. See below. |
 
@@ -46,13 +49,72 @@ demo/main.stet is a longer example, which `stet run demo/main.stet` builds and r
   your gantry takes a dog-leg, give each leg as a move.
 - **A footprint** is a rectangle along the axes. Labware's is measured from the deck's origin, and a
   tool's or a load's from the gantry's position. For any other shape, give a rectangle that covers it.
-- **The margin is only vertical.** An item a micrometre beside the swept path doesn't count, however
-  tall it is. To allow for an item that's badly seated, give a larger footprint.
+- **The margin is only vertical,** except on a detour. An item a micrometre beside the swept path
+  doesn't count, however tall it is. To allow for an item that's badly seated, give a larger footprint.
 - **A deck is a snapshot.** When a gripper picks up a plate, make a deck without it, and give the
   plate as the load. A new deck has no shrunk margins.
 - **Numbers from a file or a user** should go through `Length.of(n)`, `Coordinate.of(n)` or
   `Margin.of(n)`, which return none if n is out of range. Passing such a number directly panics. A
   length can't be negative, and nothing can exceed 10^18 µm, which keeps the arithmetic exact.
+
+## Going round what's too tall
+A route is one or more legs in order, each a straight move with its own height. Give the gantry's
+**reach**, which is the rectangle, edges included, that its position must stay in. The tool may stick
+out of it.
+
+```stet
+import lab/travelheight { Deck, Footprint, Labware, Move, Point, Reach, Tool }
+
+fn main() {
+  footprint = Footprint { x: 150_000, y: 100_000, width: 100_000, depth: 100_000 }
+  cycler = Labware { name: "cycler", footprint, height: 98_000 }
+  deck = Deck.new(ceiling: 200_000, labware: [cycler])
+
+  tool = Tool { length: 100_000, footprint: Footprint.centered(20_000, 20_000), load: :empty }
+  reach = Reach { min_x: 0, max_x: 400_000, min_y: 0, max_y: 300_000 }
+  move = Move { from: Point { x: 50_000, y: 140_000 }, to: Point { x: 350_000, y: 140_000 } }
+
+  legs = match deck.route_move(tool, reach, move) {
+    :route(legs) => legs
+    :refused(refusal) => fail refusal
+  }
+
+  for leg in legs {
+    Console.print("go to Z = {leg.height}, and then to ({leg.move.to.x}, {leg.move.to.y})")
+  }
+}
+```
+
+That's demo/detour.stet, and `stet run demo/detour.stet` prints:
+
+    go to Z = 105000, and then to (50000, 84999)
+    go to Z = 105000, and then to (350000, 84999)
+    go to Z = 105000, and then to (350000, 140000)
+
+**Change height only at the corners.** Reach each leg's height before you start along it, and stay
+there to its end. Stop at each corner, since a rounded one leaves the path that was cleared.
+
+Each move gets the first of these that applies. `which` is `:start` or `:end`, and the start is
+reported first. Every refusal prints as a message for an operator.
+
+| When | Answer |
+|-|-|
+| The start or the end is outside the reach | `:refused(:out_of_reach(which, point, reach))` |
+| `plan_move` allows the move | `:route` of that one leg at that height, even if a detour would be lower |
+| A detour's leg that went nowhere would be refused at the start or the end | `:refused(:blocked(which, refusal))`, with that leg's refusal |
+| There's a detour | `:route` of the best one |
+| There's none | `:refused(:no_way_round(refusal))`, with the straight move's refusal |
+
+- **A detour's legs** run along X or Y, between whole micrometres, inside the reach. None has zero
+  length.
+- **A detour leaves room to the side.** Each leg is planned as if the tool and its load were wider by
+  the deck's own margin on all four sides. Touching counts, so on an ordinary deck it passes a
+  too-tall item at 5,001 µm or more. A move that starts or ends closer than that is blocked, unless
+  it can go straight.
+- **A shrunk margin** lowers the height above its item, and never narrows the room to the side.
+  Routing shrinks nothing, so it works in a lab that forbids that.
+- **The best detour** is the shortest, then the one with the fewest legs, then the one whose highest
+  leg is lowest. The same request always gets the same route.
 
 ## Keeping tools in a file
 Put a `Tool` in a record of your own, such as `data Setup is Json { tool: Tool }`, and use
@@ -80,9 +142,9 @@ And a loaded one like this:
 ```
 
 If `load` is missing, misspelled, null or anything else, the file is refused, with an error such as
-`"tool.load": is needed`. Labware, footprints, loads, points and moves have no defaults either. Don't
-make your own record's fields optional or give them defaults, or a misspelled list of labware could
-be read as a bare deck.
+`"tool.load": is needed`. Labware, footprints, loads, points, moves and reaches have no defaults
+either. Don't make your own record's fields optional or give them defaults, or a misspelled list of
+labware could be read as a bare deck.
 
 `json.decode_strict` also refuses a name that it doesn't know. If that's nothing like "load", its
 error points to the name, and not to the missing load.
@@ -137,12 +199,28 @@ length.
   as the same tool, by ordinary or strict decoding. That a faulty file is refused is only tested.
 - Given values in range, no call panics or runs forever.
 
+And of routes:
+- No leg is above the ceiling. At every moment of every leg, the tool and its load are above each
+  item beneath them by that item's margin, and above the deck by the deck's margin.
+- On a detour, the same holds of each item within the deck's own margin to the side, whatever has
+  been shrunk. Each leg runs along X or Y, goes somewhere, and is at the lowest height that does this.
+- A route begins at your start and finishes at your end, its legs join up, and both ends of each leg
+  are in reach, and so all of that straight leg is.
+- You're told that there's no way round only when no detour exists. If one exists, the move isn't
+  refused at all.
+- No other detour is better, by length, then legs, then highest leg. That's among all detours between
+  whole micrometres, and not just those that the search tries.
+- Each move gets the first answer in the table that applies, with the end and the refusal that the
+  table gives. A move that `plan_move` allows, with both ends in reach, is one leg at the same height.
+- Every move in a list gets its own routing, in order, which is the one that it would get alone.
+
 The compiler also checks that only `shrink_margin` calls the function that stores a shrunk margin,
 and that a caller can't write to a deck's fields.
 
 ### Where the proofs stop
 - They take the heights, footprints and moves as given. They can't know that those are true, or that
-  the robot keeps to a straight line.
+  the robot keeps to a straight line and changes height only at the corners.
+- They don't cover time, or running out of memory.
 - The claims about methods cover any that's added and edits a deck in place. They wouldn't cover a
   new plain function, a new method that returns another deck, or a new planning function. One of
   those fails test/interface.sh until it's listed there, but whoever lists it has to write its claims.
@@ -152,12 +230,17 @@ and that a caller can't write to a deck's fields.
 - From a lab's own program (test/ban.sh): that `shrink_margin` is marked `restricted` and as an
   opt-out, that a ban on it stops the build, even where an integrator's package makes the call, that
   a deck's margin under 5 mm stops the build or the program, that a deck can't be loaded from JSON
-  or bytes, and that a height, a length, a load or an overhang can't be left out in code.
-- That a JSON file is refused if any value of a tool, a load, an item, a footprint, a point or a move
-  is missing, misspelled, misplaced or null, and that only `"empty"` is read as an empty tool
-  (tests/files.tests).
+  or bytes, that a height, a length, a load, an overhang or a reach's edge can't be left out in
+  code, and that routing works under the ban.
+- That a JSON file is refused if any value of a tool, a load, an item, a footprint, a point, a move
+  or a reach is missing, misspelled, misplaced or null, and that only `"empty"` is read as an empty
+  tool (tests/files.tests).
 - That the margin is 5 mm if it's left out, and that lengths reach 10^18 µm.
 - The wording of messages.
 
 Planning takes time in proportion to moves times items. 100,000 moves over 1,024 items took under a
 second (test/large.stet).
+
+A detour takes memory in proportion to the square of the number of items at worst, and time to its
+cube. On the hardest decks of 100 items, where no two edges line up, one took up to 0.3 s and 30 MB
+(test/large_routes.stet). With the items in rows, it takes under a millisecond.

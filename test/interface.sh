@@ -3,6 +3,7 @@
 # hit labware, or shrink a margin under a lab's ban, and leave every claim true. This fails on any
 # change to what a lab can call. Before you update the list, see that:
 # - a function that returns a height claims `is_right_verdict`, or that it agrees with `plan_move`
+# - a function that returns legs claims `is_right_routing`, or that it agrees with `route_move`
 # - a function that makes or changes a deck claims what becomes of its layout and of each margin
 # - nothing that adds to a move's height or its swept path has a default, or is optional
 set -e
