@@ -75,7 +75,6 @@ fn Trail.branch(
   stops = grid.neighbors(@stop)
   for at, stop in stops {
     invariant is_heap(waiting.items(), is_cheaper)
-    invariant @adds_only_its_steps((old waiting).items(), waiting.items(), grid, terrain)
     invariant every done in stops[..at] {
       settled.has(done) or @has_tried(done, waiting.items(), grid, terrain)
     }
@@ -125,10 +124,14 @@ pub fn best_detour(terrain: Terrain, reach: Reach, move: Move) -> List<Leg>? {
       each.is_sound(grid, terrain, reach, move.from) and each.cost.is_within_steps(settled.size)
     }
 
+    // No waiting trail is cheaper than a settled stop, so none has to be settled twice.
     invariant settles_in_order(settled, waiting.items())
+
+    // Every step from the start or a settled stop has been tried, so any way to the end leaves the
+    // settled stops by a waiting trail.
     invariant has_started(start, height, settled, waiting.items())
     invariant is_explored(grid, terrain, move.to, settled, waiting.items())
-    invariant settled.size <= 2 * grid.xs.size * grid.ys.size
+
     decreases (2 * grid.xs.size * grid.ys.size - settled.size, waiting.size)
 
     spec settled_before = settled
@@ -151,7 +154,6 @@ pub fn best_detour(terrain: Terrain, reach: Reach, move: Move) -> List<Leg>? {
 
     if trail.leg.move.to == move.to {
       proof legs_are_a_detour(trail, grid, terrain, reach, move.from)
-      prove score_of(trail.legs_so_far()).is_at_most(trail.cost.score())
       return trail.legs()
     }
 

@@ -264,9 +264,6 @@ pub proof fn no_way_round_is_missed(
     room_on_a_leg_is_room_at_its_ends(deck, tool, leg.move, leg.height)
   }
 
-  prove deck.is_way_round(tool, reach, move, by_hand)
-  prove deck.has_room_at(tool, move.from) and deck.has_room_at(tool, move.to)
-
   if deck.route_move(tool, reach, move) returns routing {
     a_way_round_is_taken(deck, tool, reach, move, by_hand, routing)
   }

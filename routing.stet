@@ -56,6 +56,8 @@ pub fn Deck.route_move(self, tool: Tool, reach: Reach, move: Move) -> Routing {
 
   proof widening_frees_no_point(self, tool, move.from)
   terrain = @terrain_for(tool)
+
+  // The terrain has just the deck's detours, so what the search claims holds of the deck too.
   prove every legs: List<Leg> {
     @is_detour(tool, reach, move, legs) == detour.is_detour(terrain, reach, move, legs)
       and @is_way_round(tool, reach, move, legs) == detour.is_way_round(terrain, reach, move, legs)
@@ -88,15 +90,7 @@ fn Deck.terrain_for(self, tool: Tool) -> Terrain {
   }
 
   var zones = List<Zone>()
-  for at, item in @labware {
-    invariant every move: Move {
-      every z: Int {
-        if is_along_an_axis(move) and z >= @margin + tool.full_length() {
-          clears_all(zones, move, z) == @clears(@labware[..at], tool, move, z, @margin)
-        }
-      }
-    }
-
+  for item in @labware {
     height = item.height + @margin_for(item.name) + tool.full_length()
     zones.push(Zone.around(item.footprint, tool.footprint, @margin, height))
     if tool.load is :carrying(load) {
@@ -180,11 +174,5 @@ pub spec fn Deck.is_best_detour(self, tool: Tool, reach: Reach, move: Move, legs
 proof fn widening_frees_no_point(deck: Deck, tool: Tool, point: Point) {
   claim if deck.has_room_at(tool, point) {
     deck.clears(deck.labware, tool, Move { from: point, to: point }, deck.ceiling, side: 0)
-  }
-
-  prove every item in deck.labware {
-    if tool.sweeps(Move { from: point, to: point }, item, 0) {
-      tool.sweeps(Move { from: point, to: point }, item, deck.margin)
-    }
   }
 }

@@ -82,7 +82,6 @@ pub fn passes_over(moving: Footprint, move: Move, fixed: Footprint, side: Length
     if is_over_at(moving, move, fixed, at, side) { x.meets(y) }
   } by {
     both_overlap_at(moving, move, fixed, at, side)
-    prove x.includes(at) and y.includes(at)
   }
 
   x.meets(y)

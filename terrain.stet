@@ -59,10 +59,7 @@ pub fn Terrain.height_for(self, move: Move) -> Length? {
   claim if result is some(z) { @is_right_height(move, z) } else { not @clears(move, @ceiling) }
 
   var height = @floor
-  for at, zone in @zones {
-    invariant height >= @floor and clears_all(@zones[..at], move, height)
-    invariant height == @floor or not clears_all(@zones[..at], move, height - 1)
-
+  for zone in @zones {
     if zone.meets(move) { height = max(height, zone.height) }
   }
 

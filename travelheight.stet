@@ -13,7 +13,7 @@ import ./detour { is_fit_for_a_detour, joins_up, score_of }
 import ./grid
 import ./shrunk { ShrunkMargins }
 import ./sweep
-import ./terrain { Terrain, Zone, clears_all, is_along_an_axis }
+import ./terrain { Terrain, Zone, is_along_an_axis }
 
 // Only the marked function shrinks a margin, so that a lab's ban on it leaves no other way.
 claim never uses ShrunkMargins.set except [Deck.shrink_margin]

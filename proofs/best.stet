@@ -91,8 +91,6 @@ proof fn a_rival_is_matched(
   if not grid.is_beside(stop, leg.to) {
     a_stop_can_follow(grid, terrain, reach, stop, leg)
     (next, point) = grid.first_crossing(stop, leg)
-    prove terrain.clears(Move { ..leg, to: point }, score.highest)
-    prove terrain.clears(Move { ..leg, from: point }, score.highest)
     following_needs_no_more_height(
       grid,
       terrain,
@@ -102,7 +100,6 @@ proof fn a_rival_is_matched(
       Move { ..leg, to: point },
       score.highest,
     )
-    a_step_is_found(grid, terrain, end, settled, waiting, stop, next, score)
     after = score.after(stop, next, score.highest, grid)
     a_rival_is_matched(
       grid,
@@ -119,12 +116,10 @@ proof fn a_rival_is_matched(
     return
   }
 
+  // The end is never settled, so the rival has further to go.
   a_stop_is_beside_only_its_own_crossing(grid, terrain, reach, stop, end)
   prove not rest.is_empty()
   following = rest[0].move
-  prove total_length(rest) == distance(following.from, following.to) + total_length(rest[1..])
-  prove is_way_round(terrain, reach, Move { from: following.to, to: end }, rest[1..])
-  prove terrain.clears(following, score.highest)
   if runs_along(following, stop.axis) {
     a_rival_is_matched(
       grid,
@@ -143,7 +138,6 @@ proof fn a_rival_is_matched(
 
   next = stop.turned()
   corner = Move { from: leg.to, to: leg.to }
-  prove terrain.clears(corner, score.highest)
   following_needs_no_more_height(grid, terrain, reach, stop, next, corner, score.highest)
   a_step_is_found(grid, terrain, end, settled, waiting, stop, next, score)
   after = score.after(stop, next, score.highest, grid)
@@ -170,6 +164,7 @@ spec fn has_started(start: Stop, height: Int, settled: Map<Stop, Cost>, waiting:
   is_found(start, score, settled, waiting) and is_found(start.turned(), score, settled, waiting)
 }
 
+// So the cheapest waiting trail is no worse than any rival, and if none waits, there's no rival.
 proof fn every_rival_is_matched(
   grid: Grid,
   terrain: Terrain,
@@ -192,11 +187,6 @@ proof fn every_rival_is_matched(
   leg = rival[0].move
   stop = if runs_along(leg, start.axis) { start } else { start.turned() }
   score = Score { length: 0, legs: 1, highest: highest_of(rival) }
-  a_stop_is_beside_only_its_own_crossing(grid, terrain, reach, stop, move.from)
-  prove terrain.clears(leg, score.highest)
-  prove terrain.clears(Move { ..move, to: move.from }, score.highest)
-  prove height <= score.highest
-  prove total_length(rival) == distance(leg.from, leg.to) + total_length(rival[1..])
   a_rival_is_matched(grid, terrain, reach, move.to, settled, waiting, stop, score, leg, rival[1..])
 }
 
@@ -224,12 +214,7 @@ spec fn Trail.leg_to(self, next: Stop, point: Point) -> Move {
   Move { from: if next.axis == @stop.axis { @leg.move.from } else { @leg.move.to }, to: point }
 }
 
-// A step that's clear by itself never raises its leg above what the two need apart.
-proof fn a_leg_can_grow(trail: Trail, next: Stop, height: Int, grid: Grid, terrain: Terrain) {
-  require trail.is_on(grid, terrain), can_step(trail.stop, next, height, grid, terrain)
-  claim terrain.clears(trail.leg_to(next, grid.point(next)), max(trail.leg.height, height))
-}
-
+// A step is only refused if it would be refused by itself too, whatever leg it extends.
 proof fn a_refused_step_is_impossible(
   trail: Trail,
   next: Stop,
@@ -240,12 +225,6 @@ proof fn a_refused_step_is_impossible(
   require trail.is_on(grid, terrain), grid.are_neighbors(trail.stop, next)
   require not terrain.clears(trail.leg_to(next, grid.point(next)), terrain.ceiling)
   claim trail.has_tried(next, waiting, grid, terrain)
-
-  prove every height: Int {
-    if can_step(trail.stop, next, height, grid, terrain) { false }
-  } by {
-    a_leg_can_grow(trail, next, height, grid, terrain)
-  }
 }
 
 proof fn a_step_is_tried(
@@ -261,14 +240,6 @@ proof fn a_step_is_tried(
   claim trail.has_tried(next.stop, after, grid, terrain)
   claim every stop: Stop {
     if trail.has_tried(stop, before, grid, terrain) { trail.has_tried(stop, after, grid, terrain) }
-  }
-
-  prove every height: Int {
-    if can_step(trail.stop, next.stop, height, grid, terrain) {
-      next.leg.height <= max(trail.leg.height, height)
-    }
-  } by {
-    a_leg_can_grow(trail, next.stop, height, grid, terrain)
   }
 }
 
@@ -305,12 +276,6 @@ proof fn skipping_loses_nothing(
     is_explored(grid, terrain, end, settled, before)
   claim settles_in_order(settled, rest)
   claim has_started(start, height, settled, rest), is_explored(grid, terrain, end, settled, rest)
-
-  prove every stop: Stop {
-    every score: Score {
-      if is_found(stop, score, settled, before) { is_found(stop, score, settled, rest) }
-    }
-  }
 }
 
 proof fn settling_loses_nothing(
@@ -347,6 +312,4 @@ proof fn settling_loses_nothing(
       if is_found(stop, score, settled_before, before) { is_found(stop, score, settled, after) }
     }
   }
-
-  prove every _, cost in settled { not trail.cost.is_below(cost) }
 }

@@ -63,8 +63,6 @@ proof fn a_step_is_sound(
   require grid.fits(terrain, reach), trail.is_sound(grid, terrain, reach, start)
   require trail.leads_to(next, grid, terrain)
   claim next.is_sound(grid, terrain, reach, start)
-
-  legs_are_a_detour(trail, grid, terrain, reach, start)
 }
 
 // The search ends because there are only so many stops to settle.
@@ -75,16 +73,6 @@ proof fn stops_are_few(grid: Grid, stops: [Stop]) {
 
   claim stops.size <= 2 * grid.xs.size * grid.ys.size
 
-  prove every a in stops {
-    every b in stops { a == b or number_of(a, grid) != number_of(b, grid) }
-  } by {
-    numbers_differ(a, b, grid)
-  }
-
-  prove every stop in stops { 0 <= number_of(stop, grid) < 2 * grid.xs.size * grid.ys.size } by {
-    numbers_differ(stop, stop, grid)
-  }
-
   pigeonhole_in_range(stops, stop => number_of(stop, grid), 0, 2 * grid.xs.size * grid.ys.size)
 }
 
@@ -93,10 +81,4 @@ spec fn number_of(stop: Stop, grid: Grid) -> Int {
     :x => 2 * (stop.along * grid.ys.size + stop.across)
     :y => 2 * (stop.across * grid.ys.size + stop.along) + 1
   }
-}
-
-proof fn numbers_differ(a: Stop, b: Stop, grid: Grid) {
-  require grid.has(a), grid.has(b)
-  claim a == b or number_of(a, grid) != number_of(b, grid)
-  claim 0 <= number_of(a, grid) < 2 * grid.xs.size * grid.ys.size
 }

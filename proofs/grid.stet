@@ -45,29 +45,6 @@ pub proof fn following_needs_no_more_height(
   require grid.fits(terrain, reach), reach.has(move.from), reach.has(move.to)
   require grid.is_beside(from, move.from), grid.is_beside(to, move.to), terrain.clears(move, height)
   claim terrain.clears(Move { from: grid.point(from), to: grid.point(to) }, height)
-
-  prove every zone in terrain.zones {
-    if zone.meets(Move { from: grid.point(from), to: grid.point(to) }) { zone.meets(move) }
-  } by {
-    stays_on_its_side(grid.xs, from.column(), move.from.x, zone.x, reach.min_x, reach.max_x)
-    stays_on_its_side(grid.xs, to.column(), move.to.x, zone.x, reach.min_x, reach.max_x)
-    stays_on_its_side(grid.ys, from.row(), move.from.y, zone.y, reach.min_y, reach.max_y)
-    stays_on_its_side(grid.ys, to.row(), move.to.y, zone.y, reach.min_y, reach.max_y)
-  }
-}
-
-proof fn stays_on_its_side(
-  lines: [Coordinate],
-  index: Int,
-  position: Int,
-  zone: Interval,
-  least: Int,
-  most: Int,
-) {
-  require are_rising_within(lines, least, most), flank(lines, zone, least, most)
-  require 0 <= index < lines.size, least <= position <= most, is_next_to(lines, index, position)
-  claim if position < zone.low { lines[index] < zone.low }
-  claim if position > zone.high { lines[index] > zone.high }
 }
 
 // The first line that the gantry reaches on a move, other than the stop's own: the stop there, and

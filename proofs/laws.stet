@@ -8,7 +8,6 @@ proof fn room_on_a_leg_is_room_at_its_ends(deck: Deck, tool: Tool, move: Move, z
   claim deck.clears(deck.labware, tool, move, z, side: deck.margin)
   claim deck.has_room_at(tool, move.from) and deck.has_room_at(tool, move.to)
 
-  prove deck.clears(deck.labware, tool, move, z, side: deck.margin)
   prove every item in deck.labware {
     every end in [move.from, move.to] {
       if tool.sweeps(Move { from: end, to: end }, item, deck.margin) {
@@ -55,10 +54,7 @@ proof fn a_way_round_is_taken(
     and (deck.clears(deck.labware, tool, move, deck.ceiling, side: 0)
       or length_of(legs) <= length_of(by_hand))
 
-  if routing is :route(legs) {
-    lengths_agree(legs)
-    lengths_agree(by_hand)
-  }
+  if routing is :route(legs) { lengths_agree(legs) }
 }
 
 proof fn lengths_agree(legs: [Leg]) { claim length_of(legs) == total_length(legs) }
