@@ -242,5 +242,5 @@ Planning takes time in proportion to moves times items. 100,000 moves over 1,024
 second (test/large.stet).
 
 A detour takes memory in proportion to the square of the number of items at worst, and time to its
-cube. On the hardest decks of 100 items, where no two edges line up, one took up to 0.3 s and 30 MB
+cube. On the hardest decks of 100 items, where no two edges line up, one took about 0.3 s and 30 MB
 (test/large_routes.stet). With the items in rows, it takes under a millisecond.

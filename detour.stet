@@ -3,9 +3,9 @@ part proofs/best, proofs/detour
 
 import ./grid {
   Grid, Reach, Stop, a_stop_can_follow, a_stop_is_beside_only_its_own_crossing, distance,
-  following_needs_no_more_height, runs_along,
+  following_needs_no_more_height, is_between, runs_along,
 }
-import ./sweep { Length, Move, Point, max_length }
+import ./sweep { Length, Move, Point }
 import ./terrain { Terrain, is_along_an_axis }
 
 // A straight move, and the gantry's Z for the whole of it.
@@ -37,21 +37,24 @@ fn Trail.legs(self) -> List<Leg> {
 }
 
 // Goes on to a neighboring stop, unless the leg would then be refused.
+//
+// The cost is counted afresh, so that the compiler sees that it fits without any claim. If a guard
+// needs one, `stet add` rejects each package that uses this one (test/ban.sh).
 fn Trail.step_to(self, stop: Stop, point: Point, terrain: Terrain) -> Trail? {
-  proved require @cost.is_within_steps(1 << 56)
-
   here = @leg.move.to
   is_turn = stop.axis != @stop.axis
   move = Move { from: if is_turn { here } else { @leg.move.from }, to: point }
   height = try terrain.height_for(move)
+  finished = if is_turn { Frozen.of(@legs()) } else { @finished }
+  finished_length = finished.value.sum(leg => i128(distance(leg.move.from, leg.move.to)))
   Trail {
     stop,
     cost: Cost {
-      length: @cost.length + distance(here, point),
-      legs: @cost.legs + Int(is_turn),
+      length: finished_length + distance(move.from, move.to),
+      legs: finished.value.size + 1,
       highest: max(@cost.highest, height),
     },
-    finished: if is_turn { Frozen.of(@legs()) } else { @finished },
+    finished,
     leg: Leg { move, height },
   }
 }
@@ -64,7 +67,7 @@ fn Trail.branch(
   settled: Map<Stop, Cost>,
   edit waiting: Heap<Trail>,
 ) {
-  proved require @is_on(grid, terrain), @cost.is_within_steps(settled.size - 1)
+  proved require @is_on(grid, terrain), @came_from_settled(grid, settled)
   proved require is_heap(waiting.items(), is_cheaper)
   claim is_heap(waiting.items(), is_cheaper)
   claim @adds_only_its_steps((old waiting).items(), waiting.items(), grid, terrain)
@@ -87,6 +90,7 @@ fn Trail.branch(
     }
 
     spec added = next
+    prove @leads_to(added, grid, terrain)
     waiting.push(next, is_cheaper)
     proof a_step_is_tried(self, added, before, waiting.items(), grid, terrain)
   }
@@ -121,7 +125,7 @@ pub fn best_detour(terrain: Terrain, reach: Reach, move: Move) -> List<Leg>? {
   loop {
     invariant is_heap(waiting.items(), is_cheaper)
     invariant every each in waiting.items() {
-      each.is_sound(grid, terrain, reach, move.from) and each.cost.is_within_steps(settled.size)
+      each.is_sound(grid, terrain, reach, move.from) and each.came_from_settled(grid, settled)
     }
 
     // No waiting trail is cheaper than a settled stop, so none has to be settled twice.
@@ -145,6 +149,9 @@ pub fn best_detour(terrain: Terrain, reach: Reach, move: Move) -> List<Leg>? {
     trail = try waiting.pop(is_cheaper)
     spec rest = waiting.items()
     prove is_cheapest_of(trail, before, rest)
+
+    // Saying this of the trails that are left makes the proof much quicker.
+    prove every each in rest { each.is_sound(grid, terrain, reach, move.from) }
     if settled.has(trail.stop) {
       proof skipping_loses_nothing(
         trail, settled, before, rest, grid, terrain, move.to, start, height,
@@ -175,10 +182,10 @@ pub fn best_detour(terrain: Terrain, reach: Reach, move: Move) -> List<Leg>? {
     )
     prove every next in waiting.items() {
       if trail.leads_to(next, grid, terrain) {
-        next.is_sound(grid, terrain, reach, move.from) and next.cost.is_within_steps(settled.size)
+        next.is_sound(grid, terrain, reach, move.from) and next.came_from_settled(grid, settled)
       }
     } by {
-      a_step_is_sound(trail, next, grid, terrain, reach, move.from)
+      a_step_is_sound(trail, next, grid, terrain, reach, move.from, settled)
     }
   }
 }

@@ -86,16 +86,23 @@ fn lines_beside(
 
 // The stop at one of the move's ends, running along X.
 pub fn Grid.stop_at(self, point: Point) -> Stop {
-  proved require @has_crossing(point)
+  proved require @xs.is_sorted(), @ys.is_sorted(), @has_crossing(point)
   claim @has(result) and @point(result) == point
 
-  along = @xs.find(point.x) else panic("each end has a line")
-  across = @ys.find(point.y) else panic("each end has a line")
+  along = @xs.partition_point(x => x < point.x)
+  across = @ys.partition_point(y => y < point.y)
   Stop { axis: :x, along, across }
 }
 
+pub fn Grid.has(self, stop: Stop) -> Bool {
+  match stop.axis {
+    :x => stop.along < @xs.size and stop.across < @ys.size
+    :y => stop.across < @xs.size and stop.along < @ys.size
+  }
+}
+
 pub fn Grid.point(self, stop: Stop) -> Point {
-  proved require @has(stop)
+  require @has(stop)
 
   match stop.axis {
     :x => Point { x: @xs[stop.along], y: @ys[stop.across] }
@@ -106,24 +113,18 @@ pub fn Grid.point(self, stop: Stop) -> Point {
 // Where the gantry can go in one step: round the corner, or to the next crossing in either
 // direction.
 pub fn Grid.neighbors(self, stop: Stop) -> List<Stop> {
-  proved require @has(stop)
+  claim every next in result { @has(next) }
   claim every next in result { @are_neighbors(stop, next) }
   claim every next: Stop {
     if @are_neighbors(stop, next) { result.has(next) }
   }
 
+  if not @has(stop) { return [] }
   crossings = if stop.axis == :x { @xs.size } else { @ys.size }
   var stops: List<Stop> = [stop.turned()]
   if stop.along > 0 { stops.push(Stop { ..stop, along: stop.along - 1 }) }
   if stop.along + 1 < crossings { stops.push(Stop { ..stop, along: stop.along + 1 }) }
   stops
-}
-
-pub spec fn Grid.has(self, stop: Stop) -> Bool {
-  match stop.axis {
-    :x => stop.along < @xs.size and stop.across < @ys.size
-    :y => stop.across < @xs.size and stop.along < @ys.size
-  }
 }
 
 pub spec fn runs_along(move: Move, axis: Axis) -> Bool {

@@ -1,18 +1,25 @@
 // Why the search finds a detour, and the best one.
 part of detour
 
-// Each step adds a bounded amount, so no cost overflows.
-spec fn Cost.is_within_steps(self, steps: Int) -> Bool {
-  0 <= @length <= steps * 4 * max_length and 0 <= @legs <= steps + 1
-}
-
-// Whether the trail's current leg runs to its stop, at the right height.
+// Whether the trail's current leg runs to its stop at the right height, and is counted in its cost.
 spec fn Trail.is_on(self, grid: Grid, terrain: Terrain) -> Bool {
   grid.has(@stop)
     and @leg.move.to == grid.point(@stop)
     and runs_along(@leg.move, @stop.axis)
     and terrain.is_right_height(@leg.move, @leg.height)
     and @leg.height <= @cost.highest
+    and @cost.length == total_length(@finished.value) + distance(@leg.move.from, @leg.move.to)
+    and @cost.legs == @finished.value.size + 1
+}
+
+// Whether the stop behind the trail is settled. It can't double back then, so each step adds
+// length.
+spec fn Trail.came_from_settled(self, grid: Grid, settled: Map<Stop, Cost>) -> Bool {
+  every next: Stop {
+    if grid.are_neighbors(@stop, next) and next.axis == @stop.axis and not settled.has(next) {
+      is_between(@leg.move.to, Move { from: @leg.move.from, to: grid.point(next) })
+    }
+  }
 }
 
 // Whether the trail really leads from the start to its stop, for no more than its cost.
@@ -20,8 +27,6 @@ spec fn Trail.is_sound(self, grid: Grid, terrain: Terrain, reach: Reach, start: 
   @is_on(grid, terrain)
     and reach.has(@leg.move.from)
     and is_detour(terrain, reach, Move { from: start, to: @leg.move.from }, @finished.value)
-    and total_length(@finished.value) + distance(@leg.move.from, @leg.move.to) <= @cost.length
-    and @finished.value.size < @cost.legs
     and every leg in @finished.value { leg.height <= @cost.highest }
 }
 
@@ -32,9 +37,9 @@ spec fn Trail.leads_to(self, next: Trail, grid: Grid, terrain: Terrain) -> Bool 
   point = grid.point(next.stop)
   is_turn = next.stop.axis != @stop.axis
   next.leg.move == Move { from: if is_turn { here } else { @leg.move.from }, to: point }
-    and terrain.is_right_height(next.leg.move, next.leg.height)
+    and next.is_on(grid, terrain)
     and next.cost.length == @cost.length + distance(here, point)
-    and next.cost.legs == @cost.legs + Int(is_turn)
+    and @cost.legs <= next.cost.legs <= @cost.legs + Int(is_turn)
     and next.cost.highest == max(@cost.highest, next.leg.height)
     and next.finished.value == if is_turn { @legs_so_far() } else { @finished.value }
 }
@@ -48,7 +53,7 @@ proof fn legs_are_a_detour(trail: Trail, grid: Grid, terrain: Terrain, reach: Re
 
   spec legs = trail.legs_so_far()
   claim is_detour(terrain, reach, Move { from: start, to: trail.leg.move.to }, legs)
-  claim total_length(legs) <= trail.cost.length and legs.size <= trail.cost.legs
+  claim total_length(legs) == trail.cost.length and legs.size <= trail.cost.legs
   claim every leg in legs { leg.height <= trail.cost.highest }
 }
 
@@ -59,10 +64,14 @@ proof fn a_step_is_sound(
   terrain: Terrain,
   reach: Reach,
   start: Point,
+  settled: Map<Stop, Cost>,
 ) {
   require grid.fits(terrain, reach), trail.is_sound(grid, terrain, reach, start)
-  require trail.leads_to(next, grid, terrain)
+  require trail.leads_to(next, grid, terrain), settled.has(trail.stop)
   claim next.is_sound(grid, terrain, reach, start)
+  claim next.came_from_settled(grid, settled)
+
+  legs_are_a_detour(trail, grid, terrain, reach, start)
 }
 
 // The search ends because there are only so many stops to settle.
