@@ -90,7 +90,6 @@ fn Trail.branch(
     }
 
     spec added = next
-    prove @leads_to(added, grid, terrain)
     waiting.push(next, is_cheaper)
     proof a_step_is_tried(self, added, before, waiting.items(), grid, terrain)
   }

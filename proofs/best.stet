@@ -118,7 +118,6 @@ proof fn a_rival_is_matched(
 
   // The end is never settled, so the rival has further to go.
   a_stop_is_beside_only_its_own_crossing(grid, terrain, reach, stop, end)
-  prove not rest.is_empty()
   following = rest[0].move
   if runs_along(following, stop.axis) {
     a_rival_is_matched(
@@ -137,8 +136,6 @@ proof fn a_rival_is_matched(
   }
 
   next = stop.turned()
-  corner = Move { from: leg.to, to: leg.to }
-  following_needs_no_more_height(grid, terrain, reach, stop, next, corner, score.highest)
   a_step_is_found(grid, terrain, end, settled, waiting, stop, next, score)
   after = score.after(stop, next, score.highest, grid)
   a_rival_is_matched(grid, terrain, reach, end, settled, waiting, next, after, following, rest[1..])

@@ -70,8 +70,6 @@ proof fn a_step_is_sound(
   require trail.leads_to(next, grid, terrain), settled.has(trail.stop)
   claim next.is_sound(grid, terrain, reach, start)
   claim next.came_from_settled(grid, settled)
-
-  legs_are_a_detour(trail, grid, terrain, reach, start)
 }
 
 // The search ends because there are only so many stops to settle.
