@@ -21,8 +21,8 @@ RouteRefusal is Shown {
         "the move's {which.name}, at ({point.x}, {point.y}) µm, is "
           + "outside the gantry's reach of x {reach.min_x} to {reach.max_x}, "
           + "y {reach.min_y} to {reach.max_y}"
-      :blocked(which, refusal) =>
-        "the move can't go straight, and a detour is blocked at its " + "{which.name}: {refusal}"
+      :blocked(which, refusal) => "the move can't go straight, and a detour is blocked at its "
+        + "{which.name}, where it needs the deck's margin on every side: {refusal}"
       :no_way_round(refusal) => "there's no way round within the gantry's reach, and the move "
         + "can't go straight: {refusal}"
     }

@@ -177,9 +177,11 @@ test "the largest margin keeps a detour that far from an item" {
 
 test "each refusal says where the trouble is" {
   expect "{RouteRefusal.out_of_reach(:end, at(400_001, 5), reach)}"
-    == "the move's end, at (400001, 5) µm, is outside the gantry's reach of x 0 to 400000, y 0 to 300000"
+    == "the move's end, at (400001, 5) µm, is outside the gantry's reach of "
+      + "x 0 to 400000, y 0 to 300000"
   expect "{RouteRefusal.blocked(:start, too_tall)}"
-    == "the move can't go straight, and a detour is blocked at its start: {too_tall}"
+    == "the move can't go straight, and a detour is blocked at its start, "
+      + "where it needs the deck's margin on every side: {too_tall}"
   expect "{RouteRefusal.no_way_round(too_tall)}"
     == "there's no way round within the gantry's reach, and the move can't go straight: {too_tall}"
 }
