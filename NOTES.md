@@ -1,5 +1,13 @@
 # Notes
 
+## Open questions
+- Should a lab that forbids shrinking be able to read a deck that was saved with a shrunk margin?
+  The ticket asks that a saved deck read back in any program, but rule 6 says that no margin is ever
+  shrunk in that lab. For now rule 6 wins, and the file is refused there. The package can't tell
+  whether a build has the ban, so a program that may shrink says so, by handing the marked function
+  to the reader. Such a file is never read with the margin silently put back, since that would be
+  a different deck.
+
 ## Rules that must always hold
 1. My tool never hits labware. A move's height is at least each item's height under its swept path,
    plus the tool's length with whatever it carries, plus that item's margin.
@@ -9,7 +17,7 @@
    move, and no other. A route goes round, or is refused as rule 13 says.
 4. No margin is ever less than half a millimetre.
 5. Shrinking the margin for one item takes no clearance from any other.
-6. If my lab's build forbids the one marked function, no margin is ever shrunk.
+6. If my lab's build forbids the one marked function, no margin is ever shrunk, even by a file.
 7. Every move that I list gets its own answer, in order.
 8. A slip in my file never turns a loaded tool into an empty one. A tool is empty only if I said so.
 9. A tool that I save reads back as the same tool.
@@ -21,6 +29,9 @@
 13. A move that I ask to route gets the first of these that applies: out of reach, the straight move
     that a plan allows, blocked at an end, the best detour, or no way round. The start is reported
     before the end.
+14. A deck that I save reads back as the same deck. One with a shrunk margin does so only if I hand
+    the marked function to the reader, and is refused otherwise, to keep rule 6.
+15. A faulty file never gives me a deck.
 
 ## Other rules
 - Except on a detour, the margin is only vertical. A lab allows for bad seating by giving a larger
@@ -50,3 +61,10 @@
 - An end is blocked if a detour's leg that went nowhere would be refused there.
 - The best detour is the shortest, then the one with the fewest legs, then the one whose highest leg
   is lowest. The same request always gets the same route.
+- Two decks are the same if they have the same ceiling, margin and items in order, and the same
+  margin in force above each item. They give the same text, however they came by those margins.
+- An item's margin in a deck's file is from 0.5 mm up to the deck's own. Any that's below the deck's
+  own counts as shrunk, even if it's 5 mm or more.
+- A number in a deck's file is written in whole digits, so 44000.0 and 4.4e4 are refused. So is a
+  number in quotation marks, however large, and a field that's given twice.
+- A deck's file is UTF-8, and may begin with a byte-order mark.
