@@ -3,12 +3,13 @@
 
 pub module
 
-part routing
+part routing, saving
 
 must be proved
 must not panic
 must terminate
 
+import json { Json }
 import ./detour { is_fit_for_a_detour, joins_up, score_of }
 import ./grid
 import ./shrunk { ShrunkMargins }

@@ -50,6 +50,9 @@ RouteRefusal is Shown
 pub fn Deck.route(self, tool: Tool, reach: Reach, moves: [Move]) -> List<Routing>
 pub fn Deck.route_move(self, tool: Tool, reach: Reach, move: Move) -> Routing
 
+saving.stet (part of travelheight)
+pub fn Deck.to_json(self) -> Text
+
 sweep.stet
 pub type Length = Int where 0 <= it <= max_length
 pub type Coordinate = Int where -max_length <= it <= max_length
