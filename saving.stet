@@ -1,4 +1,4 @@
-// Saves a deck as JSON text.
+// Saves a deck as JSON text, and reads it back.
 part of travelheight
 
 // A deck's file. Nothing in it is optional or has a default, so no slip is filled in.
@@ -26,6 +26,11 @@ type Number<T> = | bare(T)
 
 Number<T: Json> is Json { tag = :untagged }
 
+fn Number.value<T: Copy>(self) -> T {
+  :bare(value) = self
+  value
+}
+
 // Returns the text of the deck's file, which gives each item with the margin in force above it.
 // It's one line, since `json.pretty` isn't proved never to panic.
 pub fn Deck.to_json(self) -> Text { json.encode(@as_file()) }
@@ -50,5 +55,58 @@ fn ItemEntry.of(item: Labware, margin: Length) -> ItemEntry {
     },
     height: :bare(item.height),
     margin: :bare(margin),
+  }
+}
+
+// `malformed` has a path such as labware[0].height, which is empty if the whole text is at fault.
+// The other cases have the item's name.
+pub type ReadError =
+  | malformed(path: Text, reason: Text)
+  | duplicate_name(Text)
+  | margin_below_floor(Text)
+  | margin_above_deck(Text)
+  | margin_shrunk(Text)
+
+ReadError is Shown {
+  fn text(self) -> Text {
+    match self {
+      :malformed(path, reason) => if path.is_empty() {
+        "the deck's file {reason}"
+      } else {
+        "{path} in the deck's file: {reason}"
+      }
+      :duplicate_name(name) => "{DuplicateName { name }}"
+      :margin_below_floor(name) => "the margin above {name} can't be less than {margin_floor} µm"
+      :margin_above_deck(name) => "the margin above {name} can't be more than the deck's own"
+      :margin_shrunk(name) =>
+        "the margin above {name} is less than the deck's own, and the reader may not shrink it"
+    }
+  }
+}
+
+// Reads the deck that a file's text gives.
+pub fn Deck.from_json(text: [u8]) -> Deck fails ReadError {
+  file = json.decode_strict<DeckFile>(text) catch e { fail :malformed(e.path, "{e.reason}") }
+  labware = file.labware.map(entry => entry.item())
+  deck = Deck.new(file.ceiling.value(), labware, file.margin.value()) catch e {
+    fail :duplicate_name(e.name)
+  }
+
+  for entry in file.labware {
+    margin = entry.margin.value()
+    if margin < margin_floor { fail :margin_below_floor(entry.name) }
+    if margin > deck.margin { fail :margin_above_deck(entry.name) }
+    if margin < deck.margin { fail :margin_shrunk(entry.name) }
+  }
+
+  deck
+}
+
+fn ItemEntry.item(self) -> Labware {
+  FootprintEntry { x, y, width, depth } = @footprint
+  Labware {
+    name: @name,
+    footprint: Footprint { x: x.value(), y: y.value(), width: width.value(), depth: depth.value() },
+    height: @height.value(),
   }
 }

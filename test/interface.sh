@@ -52,6 +52,9 @@ pub fn Deck.route_move(self, tool: Tool, reach: Reach, move: Move) -> Routing
 
 saving.stet (part of travelheight)
 pub fn Deck.to_json(self) -> Text
+pub type ReadError =
+ReadError is Shown
+pub fn Deck.from_json(text: [u8]) -> Deck fails ReadError
 
 sweep.stet
 pub type Length = Int where 0 <= it <= max_length

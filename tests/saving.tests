@@ -1,6 +1,8 @@
-// Saves decks, as a lab would.
+// Saves decks and reads them back, as a lab would.
 import json
-import travelheight { Deck, Footprint, Labware }
+import travelheight {
+  Deck, Footprint, Labware, Leg, Load, Move, Point, Reach, ReadError, Refusal, Tool, Verdict,
+}
 
 // README.md's first example, and the ticket's file for it.
 const block = Labware {
@@ -51,4 +53,158 @@ test "the text doesn't depend on how a deck came by its margins" {
   other.shrink_margin("block", 700)
   other.shrink_margin("lid", 600)
   expect one.to_json() == other.to_json()
+}
+
+const tool = Tool {
+  length: 100_000,
+  footprint: Footprint.centered(20_000, 80_000),
+  load: :carrying(Load { overhang: 50_000, footprint: Footprint.centered(6_000, 69_000) }),
+}
+
+const across = Move { from: Point { x: 0, y: 43_000 }, to: Point { x: 400_000, y: 43_000 } }
+
+fn verdict_from(text: Str) -> Verdict { Deck.from_json(text).plan_move(tool, across) }
+
+fn refused(needed: Int, obstacle: Str) -> Verdict {
+  :refused(Refusal { needed, ceiling: 200_000, obstacle })
+}
+
+fn expect_refusal(text: [u8], naming: Str) {
+  expect Deck.from_json(text) fails e and "{e}".contains(naming)
+}
+
+test "a saved deck reads back, plans the same, and is saved as the same text" {
+  saved = Deck.new(200_000, [block]).to_json()
+  text = each(saved, file, json.pretty(saved), "\u{feff}" + file + "\r\n")
+  expect verdict_from(text) == :travel_at(199_000)
+  expect Deck.from_json(text).to_json() == saved
+}
+
+test "an object's fields may be in any order" {
+  sorted = json.sort_keys(file) else panic("the file is JSON")
+  expect sorted.starts_with(`{"ceiling":200000,"labware":[{"footprint":{"depth"`)
+  expect Deck.from_json(sorted).to_json() == unspaced(file)
+}
+
+test "margins that are edited by hand are in force" {
+  expect verdict_from(file.replace(": 5000", ": 6000")) == :travel_at(200_000)
+  expect verdict_from(file.replace(": 5000", ": 6001")) == refused(200_001, "block")
+}
+
+test "a deck that's read routes round what's too tall" {
+  deck = Deck.from_json(file.replace("44000", "46000"))
+  reach = Reach { min_x: 0, max_x: 400_000, min_y: 0, max_y: 300_000 }
+  first = Point { x: 0, y: 130_481 }
+  second = Point { x: 400_000, y: 130_481 }
+  expect deck.route_move(tool, reach, across) == :route([
+    Leg { move: Move { ..across, to: first }, height: 155_000 },
+    Leg { move: Move { from: first, to: second }, height: 155_000 },
+    Leg { move: Move { ..across, from: second }, height: 155_000 },
+  ])
+}
+
+test "names and their order are kept exactly" {
+  name = each(`tips "200 µl"`, "", " Block ", "a\\b\n\u{0}\u{1f9ea}")
+  tall = Labware { ..block, height: 46_000 }
+  saved = Deck.new(200_000, [Labware { ..tall, name }, tall]).to_json()
+  expect Deck.from_json(saved).labware.map(item => item.name) == [name, "block"]
+  expect verdict_from(saved) == refused(201_000, name)
+}
+
+test "a deck is bare only if its file lists no labware" {
+  expect verdict_from(file_of([])) == :travel_at(155_000)
+  expect_refusal(file_of([]).replace(`, "labware": []`, ""), naming: "labware")
+  expect_refusal(file_of([]).replace("[]", each("null", `{}`, `""`)), naming: "labware")
+}
+
+test "a field that isn't in the form is refused" {
+  expect_refusal(file.replace("labware", "labwear"), naming: "labwear")
+  expect_refusal(file.replace(`"height"`, `"lid": 9000, "height"`), naming: "labware[0].lid")
+  expect_refusal(file.replace(`"x"`, `"z": 0, "x"`), naming: "labware[0].footprint.z")
+  expect_refusal(file.replace(`"ceiling"`, `"version": 1, "ceiling"`), naming: "version")
+}
+
+test "a field that's given twice is refused" {
+  expect_refusal(file.replace("44000", `44000, "height": 0`), naming: "height")
+  expect_refusal(file.replace("]", `], "labware": []`), naming: "labware")
+}
+
+test "a file that's empty, cut short anywhere or runs on is refused" {
+  for size in 0..file.size { expect Deck.from_json(file[..size]) fails :malformed(_, _) }
+  expect_refusal(each("", file[..file.size - 1], file + file), naming: "must be JSON")
+}
+
+test "a name that isn't whole UTF-8 is refused, and not mended" {
+  expect Deck.from_json(file.bytes.replace("block", [0xb5])) fails :malformed(_, _)
+  expect Deck.from_json(file.replace("block", `\ud83e`)) fails :malformed(_, _)
+}
+
+test "a huge height is read exactly" {
+  expect verdict_from(file.replace("44000", "999999999999999999"))
+    == refused(1_000_000_000_000_154_999, "block")
+}
+
+test "a height that's out of range or not a whole number is refused" {
+  height = each(
+    "1000000000000000001",
+    "-1",
+    "44000.5",
+    `"44000"`,
+    `"999999999999999999"`,
+    "18446744073709595616",  // This is 2^64 + 44,000.
+    "44000.0",
+    "4.4e4",
+  )
+
+  expect_refusal(file.replace("44000", height), naming: "labware[0].height")
+}
+
+test "two items in a file can't share a name, however it's escaped" {
+  twice = file_of([block_json, block_json.replace("block", each("block", `\u0062lock`))])
+  expect Deck.from_json(twice) fails :duplicate_name("block")
+  expect_refusal(twice, naming: "block")
+}
+
+test "an item's margin above the deck's own is refused" {
+  expect Deck.from_json(file_of([block_with_margin(5_001)])) fails :margin_above_deck("block")
+  expect_refusal(file_of([block_with_margin(5_001)]), naming: "block")
+}
+
+test "an item's margin below the floor is refused" {
+  expect Deck.from_json(file_of([block_with_margin(each(499, 0))])) fails :margin_below_floor(
+    "block"
+  )
+}
+
+test "a deck's margin below the standard one is refused" {
+  expect_refusal(file_of([]).replace("5000", "4999"), naming: "margin")
+}
+
+test "a file can't shrink a margin by itself, even to 5 mm or more" {
+  text = each(
+    file_of([block_with_margin(4_999)]),
+    file_of([block_with_margin(500)]),
+    file.replace(`5000, "labware"`, `6000, "labware"`),
+  )
+
+  expect Deck.from_json(text) fails :margin_shrunk("block")
+}
+
+test "a refusal says what's wrong" {
+  (text, message) = each(
+    ("", "the deck's file must be JSON, but is empty"),
+    (file.replace("44000", "null"), "labware[0].height in the deck's file: is null"),
+    (file_of([block_json, block_json]), "two items on the deck are named block"),
+    (file_of([block_with_margin(499)]), "the margin above block can't be less than 500 µm"),
+    (
+      file_of([block_with_margin(5_001)]),
+      "the margin above block can't be more than the deck's own",
+    ),
+    (
+      file_of([block_with_margin(500)]),
+      "the margin above block is less than the deck's own, and the reader may not shrink it",
+    ),
+  )
+
+  expect Deck.from_json(text) fails e and "{e}" == message
 }
