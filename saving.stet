@@ -79,16 +79,26 @@ ReadError is Shown {
       :margin_below_floor(name) => "the margin above {name} can't be less than {margin_floor} µm"
       :margin_above_deck(name) => "the margin above {name} can't be more than the deck's own"
       :margin_shrunk(name) =>
-        "the margin above {name} is less than the deck's own, and the reader may not shrink it"
+        "the margin above {name} is less than the deck's own, which needs Deck.shrink_margin"
     }
   }
 }
 
-// Reads the deck that a file's text gives.
+// Reads the deck that a file's text gives. A file with a shrunk margin is refused, or it would be a
+// way round a lab's ban.
 pub fn Deck.from_json(text: [u8]) -> Deck fails ReadError {
+  Deck.from_json_shrinking(text, (_, _, _) => {})
+}
+
+// Reads a file that may have shrunk margins too. Pass `Deck.shrink_margin`, which a lab's build can
+// forbid. This package mustn't call that function itself, or no program with the ban would build.
+pub fn Deck.from_json_shrinking(
+  text: [u8],
+  shrink: fn(edit Deck, Str, Int) fails ShrinkError,
+) -> Deck fails ReadError {
   file = json.decode_strict<DeckFile>(text) catch e { fail :malformed(e.path, "{e.reason}") }
   labware = file.labware.map(entry => entry.item())
-  deck = Deck.new(file.ceiling.value(), labware, file.margin.value()) catch e {
+  var deck = Deck.new(file.ceiling.value(), labware, file.margin.value()) catch e {
     fail :duplicate_name(e.name)
   }
 
@@ -96,7 +106,14 @@ pub fn Deck.from_json(text: [u8]) -> Deck fails ReadError {
     margin = entry.margin.value()
     if margin < margin_floor { fail :margin_below_floor(entry.name) }
     if margin > deck.margin { fail :margin_above_deck(entry.name) }
-    if margin < deck.margin { fail :margin_shrunk(entry.name) }
+    if margin < deck.margin {
+      shrink(edit deck, entry.name, margin) catch _ { fail :margin_shrunk(entry.name) }
+    }
+  }
+
+  // A margin that `shrink` left alone would make this a different deck from the one in the file.
+  for entry in file.labware {
+    if deck.margin_for(entry.name) != entry.margin.value() { fail :margin_shrunk(entry.name) }
   }
 
   deck

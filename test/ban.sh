@@ -52,6 +52,11 @@ expect_rejection() {
 
 expect_margin 'deck.shrink_margin("block", 1_000)' 1000
 
+# Only a program that names the marked function can read a file in which the block's is shrunk.
+shrunk_file='deck.to_json().replace("5000}", "1000}")'
+read_shrunk="deck = Deck.from_json_shrinking($shrunk_file, Deck.shrink_margin)"
+expect_margin "$read_shrunk" 1000
+
 # It's `restricted`, so a function that lists what it uses has to name it.
 expect_rejection 'prepare(edit deck)' 'but it uses `travelheight.Deck.shrink_margin`' \
   'fn prepare(edit deck: Deck) uses nothing { deck.shrink_margin("block", 1_000) }'
@@ -60,10 +65,12 @@ expect_rejection 'prepare(edit deck)' 'but it uses `travelheight.Deck.shrink_mar
 set_limit 'nobody may use other opt-outs'
 expect_rejection 'deck.shrink_margin("block", 1_000)' \
   'opt-outs` refuses lab/travelheight/travelheight.Deck.shrink_margin'
+expect_rejection "$read_shrunk" 'opt-outs` refuses lab/travelheight/travelheight.Deck.shrink_margin'
 expect_margin '' 5000
 
 set_limit 'nobody may use lab/travelheight.Deck.shrink_margin'
 expect_rejection 'deck.shrink_margin("block", 1_000)' 'shrink_margin, which nobody may use'
+expect_rejection "$read_shrunk" 'shrink_margin, which nobody may use'
 
 # The ban leaves the rest of the package usable, and there's no way round it.
 expect_margin 'deck = Deck.new(200_000, deck.labware, margin: 6_000)' 6000
@@ -79,6 +86,12 @@ expect_margin 'if not goes_round(deck) { return }' 5000 'fn goes_round(deck: Dec
   deck.route(tool, reach, [move]) is [:route(legs)] and legs.size == 3
 }'
 
+# Saving and reading work under the ban, but a file with a shrunk margin gives no deck.
+expect_margin 'deck = Deck.from_json(deck.to_json().replace("5000", "6000"))' 6000
+expect_margin "deck = Deck.from_json($shrunk_file) catch :margin_shrunk(_) {
+    Deck.new(200_000, [], margin: 7_000)
+  }" 7000
+
 # A small margin that's only known as the program runs stops it, and gives no deck.
 write_program 'deck = Deck.new(200_000, deck.labware, Env.args()[0].to_int() else 5_000)'
 stet build -o program
@@ -89,7 +102,7 @@ if ./program 4999 > run.log 2>&1; then
 fi
 grep -F "doesn't meet its type's \`where\` clause" run.log
 
-# A deck has no saved form, since a lab could load one whose margins were shrunk somewhere else.
+# A deck has no other saved form, since a lab could load one whose margins were shrunk elsewhere.
 expect_rejection 'deck = json.decode<Deck>("")' 'error: unmet-trait' 'import json'
 expect_rejection 'deck = bytes.try_decode<Deck>([]) else deck' 'error: unmet-trait' 'import bytes'
 

@@ -55,6 +55,7 @@ pub fn Deck.to_json(self) -> Text
 pub type ReadError =
 ReadError is Shown
 pub fn Deck.from_json(text: [u8]) -> Deck fails ReadError
+pub fn Deck.from_json_shrinking(text: [u8], shrink: fn(edit Deck, Str, Int) fails ShrinkError) -> Deck fails ReadError
 
 sweep.stet
 pub type Length = Int where 0 <= it <= max_length

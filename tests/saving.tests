@@ -1,7 +1,7 @@
 // Saves decks and reads them back, as a lab would.
 import json
 import travelheight {
-  Deck, Footprint, Labware, Leg, Load, Move, Point, Reach, ReadError, Refusal, Tool, Verdict,
+  Deck, Footprint, Labware, Leg, Load, Move, Point, Reach, Refusal, ShrinkError, Tool, Verdict,
 }
 
 // README.md's first example, and the ticket's file for it.
@@ -71,6 +71,7 @@ fn refused(needed: Int, obstacle: Str) -> Verdict {
 
 fn expect_refusal(text: [u8], naming: Str) {
   expect Deck.from_json(text) fails e and "{e}".contains(naming)
+  expect Deck.from_json_shrinking(text, Deck.shrink_margin) fails e and "{e}".contains(naming)
 }
 
 test "a saved deck reads back, plans the same, and is saved as the same text" {
@@ -202,9 +203,44 @@ test "a refusal says what's wrong" {
     ),
     (
       file_of([block_with_margin(500)]),
-      "the margin above block is less than the deck's own, and the reader may not shrink it",
+      "the margin above block is less than the deck's own, which needs Deck.shrink_margin",
     ),
   )
 
   expect Deck.from_json(text) fails e and "{e}" == message
+}
+
+test "a shrunk deck reads back for a caller that hands over the marked function" {
+  var deck = Deck.new(200_000, [lid, Labware { ..block, height: 46_000 }])
+  (margin, height) = each((500, 199_000), (4_000, 200_000))
+  deck.shrink_margin("block", margin)
+  read = Deck.from_json_shrinking(deck.to_json(), Deck.shrink_margin)
+  expect read.margin_for("block") == margin and read.margin_for("lid") == 5_000
+  expect read.plan_move(tool, across) == :travel_at(height)
+  expect read.to_json() == deck.to_json()
+}
+
+test "the marked function doesn't let a file go below the floor" {
+  expect Deck.from_json_shrinking(
+    file_of([block_with_margin(499)]),
+    Deck.shrink_margin,
+  ) fails :margin_below_floor("block")
+}
+
+test "a file is refused if the caller's own function fails, or sets another margin" {
+  text = file_of([block_with_margin(1_000)])
+  expect Deck.from_json_shrinking(
+    text,
+    (_, _, _) => fail ShrinkError.below_floor,
+  ) fails :margin_shrunk("block")
+  expect Deck.from_json_shrinking(
+    text,
+    (deck, name, _) => deck.shrink_margin(name, 2_000),
+  ) fails :margin_shrunk("block")
+}
+
+test "a deck that's read can be shrunk like any other" {
+  var deck = Deck.from_json(file)
+  deck.shrink_margin("block", 1_000)
+  expect deck.plan_move(tool, across) == :travel_at(195_000)
 }
