@@ -1,7 +1,8 @@
 // Saves decks and reads them back, as a lab would.
 import json
 import travelheight {
-  Deck, Footprint, Labware, Leg, Load, Move, Point, Reach, Refusal, ShrinkError, Tool, Verdict,
+  Deck, Footprint, Labware, Leg, Length, Load, Margin, Move, Point, Reach, Refusal, ShrinkError,
+  Tool, Verdict,
 }
 
 // README.md's first example, and the ticket's file for it.
@@ -243,4 +244,142 @@ test "a deck that's read can be shrunk like any other" {
   var deck = Deck.from_json(file)
   deck.shrink_margin("block", 1_000)
   expect deck.plan_move(tool, across) == :travel_at(195_000)
+}
+
+data Item { labware: Labware, above_floor: u16? }
+
+// The items are numbered, so that no two share a name. Some are shrunk to this much above the
+// floor.
+fn deck_of(ceiling: Length, items: [Item], margin: Margin) -> Deck {
+  labware = List.filled_by(items.size, i => Labware {
+    ..items[i].labware,
+    name: "{i} {items[i].labware.name}",
+  })
+
+  var deck = Deck.new(ceiling, labware, margin)
+  for i, item in items {
+    if item.above_floor is some(extra) {
+      deck.shrink_margin(labware[i].name, min(500 + Int(extra), margin))
+    }
+  }
+
+  deck
+}
+
+test "any deck reads back with the same layout, margins and text" (
+  ceiling: Length,
+  items: List<Item>,
+  margin: Margin,
+) {
+  deck = deck_of(ceiling, items, margin)
+  read = Deck.from_json_shrinking(deck.to_json(), Deck.shrink_margin)
+  expect read.ceiling == ceiling and read.margin == margin and read.labware == deck.labware
+  expect deck.labware.all(item => read.margin_for(item.name) == deck.margin_for(item.name))
+  expect read.to_json() == deck.to_json()
+
+  if deck.labware.first_where(item => deck.margin_for(item.name) < margin) is some(item) {
+    expect Deck.from_json(deck.to_json()) fails :margin_shrunk(name) and name == item.name
+  } else {
+    expect Deck.from_json(deck.to_json()).to_json() == deck.to_json()
+  }
+}
+
+// A place on a deck that's 255 cm square.
+data Spot { x: u8, y: u8 }
+
+fn Spot.point(self) -> Point { Point { x: 10_000 * Int(@x), y: 10_000 * Int(@y) } }
+
+type Slots = List<(Spot, u8, u8?)> where it.size <= 20
+type Ends = List<(Spot, Spot)> where it.size <= 10
+
+// The heights are within 5 mm of what's too tall, so a margin decides whether there's a detour.
+test "a deck that's read gives the plans and routes of the one that was saved" (
+  slots: Slots,
+  ends: Ends,
+) {
+  items = slots.map(((spot, extra, shrunk)) => Item {
+    labware: Labware {
+      name: "block",
+      footprint: Footprint { ..block.footprint, x: spot.point().x, y: spot.point().y },
+      height: 44_900 + 20 * Int(extra),
+    },
+    above_floor: shrunk.map(steps => 17 * u16(steps)),
+  })
+
+  deck = deck_of(200_000, items, 5_000)
+  read = Deck.from_json_shrinking(deck.to_json(), Deck.shrink_margin)
+  moves = ends.map(((from, to)) => Move { from: from.point(), to: to.point() })
+  reach = Reach { min_x: 0, max_x: 2_500_000, min_y: 0, max_y: 2_500_000 }
+  expect read.plan(tool, moves) == deck.plan(tool, moves)
+  expect read.route(tool, reach, moves) == deck.route(tool, reach, moves)
+}
+
+// Each number in the file, by the text that gives it and its path.
+const numbers: List<(Text, Text)> = [
+  (`"ceiling": 200000`, "ceiling"),
+  (`"margin": 5000,`, "margin"),
+  (`"x": 150000`, "labware[0].footprint.x"),
+  (`"y": 0`, "labware[0].footprint.y"),
+  (`"width": 127760`, "labware[0].footprint.width"),
+  (`"depth": 85480`, "labware[0].footprint.depth"),
+  (`"height": 44000`, "labware[0].height"),
+  (`"margin": 5000}`, "labware[0].margin"),
+]
+
+test "every number is refused by its path if it's null, of the wrong kind or out of range" {
+  (member, path) = each(numbers)
+  value = each(
+    "null",
+    "true",
+    "[5000]",
+    `{"bare": 5000}`,
+    `"5000"`,
+    `"999999999999999999"`,
+    "5000.5",
+    "1000000000000000001",
+    "-1000000000000000001",
+  )
+
+  number = member.words().list()[1].trim_chars(ascii_set(",}"))
+  text = file.replace(member, member.replace(number, value))
+  expect Deck.from_json_shrinking(text, Deck.shrink_margin) fails :malformed(at, _) and at == path
+}
+
+test "only a coordinate may be negative" {
+  (member, path) = each(numbers)
+  text = file.replace(member, member.replace(": 0", ": 1").replace(": ", ": -"))
+  if path.ends_with(".x") or path.ends_with(".y") {
+    expect Deck.from_json(text).to_json() == unspaced(text)
+  } else {
+    expect_refusal(text, naming: path)
+  }
+}
+
+test "a file is refused if any field is left out, and the error names it" {
+  (member, path) = each(
+    (`"ceiling": 200000,`, "ceiling"),
+    (`"margin": 5000,`, "margin"),
+    (`"name": "block",`, "labware[0].name"),
+    (
+      `"footprint": {"x": 150000, "y": 0, "width": 127760, "depth": 85480},`,
+      "labware[0].footprint",
+    ),
+    (`"x": 150000,`, "labware[0].footprint.x"),
+    (`"y": 0,`, "labware[0].footprint.y"),
+    (`"width": 127760,`, "labware[0].footprint.width"),
+    (`, "depth": 85480`, "labware[0].footprint.depth"),
+    (`"height": 44000,`, "labware[0].height"),
+    (`, "margin": 5000}`, "labware[0].margin"),
+  )
+
+  text = file.replace(member, if member.ends_with("}") { "}" } else { "" })
+  expect Deck.from_json(text) fails :malformed(at, "is needed") and at == path
+}
+
+test "an item, its name or its footprint can't be null or of another kind" {
+  value = each("null", "7", "[]")
+  footprint = `{"x": 150000, "y": 0, "width": 127760, "depth": 85480}`
+  expect_refusal(file_of([value]), naming: "labware[0]")
+  expect_refusal(file.replace(`"block"`, value), naming: "labware[0].name")
+  expect_refusal(file.replace(footprint, value), naming: "labware[0].footprint")
 }
