@@ -302,3 +302,36 @@ pub proof fn a_saved_tool_reads_back(tool: Tool) {
   claim json.decode<Setup>(json.encode(Setup { tool })) returns setup and setup.tool == tool
   claim json.decode_strict<Setup>(json.encode(Setup { tool })) returns setup and setup.tool == tool
 }
+
+// Saving a deck never loses an item or a margin, or makes a file that's refused.
+pub proof fn a_saved_deck_reads_back(deck: Deck) {
+  claim read_shrinking(deck.to_json()) returns read and read.is_same_as(deck)
+}
+
+// Stands for a program that may shrink. `Deck.from_json` has the claims for one that may not.
+fn read_shrinking(text: [u8]) -> Deck {
+  // Nothing in a file is filled in, skipped or mended.
+  claim if succeeds { result.is_given_by(text) }
+
+  // However a deck's file is spaced or ordered, it's read as that deck.
+  claim every deck: Deck {
+    if deck.is_given_by(text) { succeeds and result.is_same_as(deck) }
+  }
+
+  Deck.from_json_shrinking(text, Deck.shrink_margin)
+}
+
+// A lab that forbids shrinking can read back any deck in which nothing is shrunk.
+pub proof fn an_unshrunk_deck_reads_back_under_the_ban(deck: Deck) {
+  require every item in deck.labware { deck.margin_for(item.name) == deck.margin }
+
+  claim Deck.from_json(deck.to_json()) returns read and read.is_same_as(deck)
+}
+
+// routing.stet has the same law for routes.
+pub proof fn the_same_deck_is_saved_and_planned_alike(a: Deck, b: Deck, tool: Tool, move: Move) {
+  require a.is_same_as(b)
+
+  claim a.to_json() == b.to_json()
+  claim a.plan_move(tool, move) == b.plan_move(tool, move)
+}

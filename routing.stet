@@ -80,7 +80,9 @@ fn Deck.blockage(self, tool: Tool, point: Point) -> Refusal? {
 
 // The zones in which a detour's leg has to clear each item, with the deck's margin to the side.
 fn Deck.terrain_for(self, tool: Tool) -> Terrain {
-  claim result.ceiling == @ceiling
+  claim result.ceiling == @ceiling and result.floor == @margin + tool.loaded_length()
+  claim result.zones
+    == @labware.flat_map(item => zones_around(item, @margin_for(item.name), tool, @margin))
   claim every move: Move {
     every z: Int {
       if is_along_an_axis(move) {
@@ -99,6 +101,13 @@ fn Deck.terrain_for(self, tool: Tool) -> Terrain {
   }
 
   Terrain { floor: @margin + tool.full_length(), ceiling: @ceiling, zones }
+}
+
+spec fn zones_around(item: Labware, margin: Length, tool: Tool, side: Length) -> [Zone] {
+  height = item.height + margin + tool.loaded_length()
+  own = Zone.around(item.footprint, tool.footprint, side, height)
+  :carrying(load) = tool.load else return [own]
+  [own, Zone.around(item.footprint, load.footprint, side, height)]
 }
 
 // The rule for a routing: the first of these that applies.
@@ -175,4 +184,23 @@ proof fn widening_frees_no_point(deck: Deck, tool: Tool, point: Point) {
   claim if deck.has_room_at(tool, point) {
     deck.clears(deck.labware, tool, Move { from: point, to: point }, deck.ceiling, side: 0)
   }
+}
+
+// Even where several detours tie, a deck that's read back gets the one that the saved deck does.
+pub proof fn the_same_deck_is_routed_alike(a: Deck, b: Deck, tool: Tool, reach: Reach, move: Move) {
+  require a.is_same_as(b)
+
+  claim if a.route_move(tool, reach, move) returns one {
+    if b.route_move(tool, reach, move) returns other { one == other }
+  } by {
+    unfold Deck.route_move
+  }
+
+  prove if a.terrain_for(tool) returns one {
+    if b.terrain_for(tool) returns other { one == other }
+  }
+
+  prove a.plan_move(tool, move) == b.plan_move(tool, move)
+  prove a.blockage(tool, move.from) == b.blockage(tool, move.from)
+  prove a.blockage(tool, move.to) == b.blockage(tool, move.to)
 }

@@ -33,9 +33,15 @@ fn Number.value<T: Copy>(self) -> T {
 
 // Returns the text of the deck's file, which gives each item with the margin in force above it.
 // It's one line, since `json.pretty` isn't proved never to panic.
-pub fn Deck.to_json(self) -> Text { json.encode(@as_file()) }
+pub fn Deck.to_json(self) -> Text {
+  claim @is_given_by(result)
+
+  json.encode(@as_file())
+}
 
 fn Deck.as_file(self) -> DeckFile {
+  claim result.describes(self)
+
   DeckFile {
     ceiling: :bare(@ceiling),
     margin: :bare(@margin),
@@ -87,6 +93,15 @@ ReadError is Shown {
 // Reads the deck that a file's text gives. A file with a shrunk margin is refused, or it would be a
 // way round a lab's ban.
 pub fn Deck.from_json(text: [u8]) -> Deck fails ReadError {
+  claim if succeeds { result.is_given_by(text) }
+  claim if succeeds {
+    every name: Text { result.margin_for(name) == result.margin }
+  }
+
+  claim every file: DeckFile {
+    if file.is_in(text) { succeeds == file.is_sound(floor: file.margin.value()) }
+  }
+
   Deck.from_json_shrinking(text, (_, _, _) => {})
 }
 
@@ -96,27 +111,48 @@ pub fn Deck.from_json_shrinking(
   text: [u8],
   shrink: fn(edit Deck, Str, Int) fails ShrinkError,
 ) -> Deck fails ReadError {
+  // What this does depends on `shrink`, so its claims are on its callers, here and in proved.stet.
   file = json.decode_strict<DeckFile>(text) catch e { fail :malformed(e.path, "{e.reason}") }
-  labware = file.labware.map(entry => entry.item())
-  var deck = Deck.new(file.ceiling.value(), labware, file.margin.value()) catch e {
-    fail :duplicate_name(e.name)
-  }
+  var deck = file.unshrunk_deck()
 
-  for entry in file.labware {
-    margin = entry.margin.value()
-    if margin < margin_floor { fail :margin_below_floor(entry.name) }
-    if margin > deck.margin { fail :margin_above_deck(entry.name) }
-    if margin < deck.margin {
-      shrink(edit deck, entry.name, margin) catch _ { fail :margin_shrunk(entry.name) }
+  // A caller could pass anything, so the proof tracks whether `shrink` has kept to the named item.
+  spec var is_well_behaved = true
+  for at, entry in file.labware {
+    invariant if is_well_behaved {
+      file.has_layout_of(deck) and every i, each in file.labware {
+        deck.margin_for(each.name) == if i < at { each.margin.value() } else { deck.margin }
+      }
     }
-  }
 
-  // A margin that `shrink` left alone would make this a different deck from the one in the file.
-  for entry in file.labware {
-    if deck.margin_for(entry.name) != entry.margin.value() { fail :margin_shrunk(entry.name) }
+    margin = entry.margin.value()
+    if margin < deck.margin {
+      spec before = deck
+      shrink(edit deck, entry.name, margin) catch _ { fail :margin_shrunk(entry.name) }
+      spec is_well_behaved = is_well_behaved and deck.differs_only_above(entry.name, before)
+    }
+
+    // With any other margin, this would be a different deck from the one in the file.
+    if deck.margin_for(entry.name) != margin { fail :margin_shrunk(entry.name) }
   }
 
   deck
+}
+
+// Checks the file's names and margins, and makes its deck with nothing shrunk yet.
+fn DeckFile.unshrunk_deck(self) -> Deck fails ReadError {
+  claim succeeds == @is_sound(floor: 500)
+  claim if succeeds {
+    @has_layout_of(result) and every name: Text { result.margin_for(name) == result.margin }
+  }
+
+  for entry in @labware {
+    if entry.margin.value() < margin_floor { fail :margin_below_floor(entry.name) }
+    if entry.margin.value() > @margin.value() { fail :margin_above_deck(entry.name) }
+  }
+
+  Deck.new(@ceiling.value(), @labware.map(entry => entry.item()), @margin.value()) catch e {
+    fail :duplicate_name(e.name)
+  }
 }
 
 fn ItemEntry.item(self) -> Labware {
@@ -126,4 +162,63 @@ fn ItemEntry.item(self) -> Labware {
     footprint: Footprint { x: x.value(), y: y.value(), width: width.value(), depth: depth.value() },
     height: @height.value(),
   }
+}
+
+// Whether a lab could tell no difference between the two decks.
+pub spec fn Deck.is_same_as(self, other: Deck) -> Bool {
+  @ceiling == other.ceiling
+    and @margin == other.margin
+    and @labware == other.labware
+    and every name: Text { @margin_for(name) == other.margin_for(name) }
+}
+
+// Whether the text is a file with no fault, that has just this deck's values.
+pub spec fn Deck.is_given_by(self, text: [u8]) -> Bool {
+  any file: DeckFile {
+    file.is_in(text) and file.is_sound(floor: 500) and file.describes(self)
+  }
+}
+
+// Whether the text is JSON of a deck's form that has these values, however it's spaced or ordered.
+spec fn DeckFile.is_in(self, text: [u8]) -> Bool {
+  is_utf8(json.unmarked(text)) and json.means_strictly(json.unmarked(text), self)
+}
+
+// Whether the file has just the deck's values, each in its own place.
+spec fn DeckFile.describes(self, deck: Deck) -> Bool {
+  @has_layout_of(deck)
+    and every entry in @labware { entry.margin == :bare(deck.margin_for(entry.name)) }
+}
+
+// The same, apart from the items' margins.
+spec fn DeckFile.has_layout_of(self, deck: Deck) -> Bool {
+  @ceiling == :bare(deck.ceiling)
+    and @margin == :bare(deck.margin)
+    and @labware.size == deck.labware.size
+    and every i, item in deck.labware {
+      entry = @labware[i]
+      entry.name == item.name
+        and entry.footprint.x == :bare(item.footprint.x)
+        and entry.footprint.y == :bare(item.footprint.y)
+        and entry.footprint.width == :bare(item.footprint.width)
+        and entry.footprint.depth == :bare(item.footprint.depth)
+        and entry.height == :bare(item.height)
+    }
+}
+
+// Whether no two items share a name, and each one's margin is from the floor up to the deck's own.
+spec fn DeckFile.is_sound(self, floor: Int) -> Bool {
+  every i, entry in @labware {
+    floor <= entry.margin.value() <= @margin.value()
+      and every j in 0..i { @labware[j].name != entry.name }
+  }
+}
+
+spec fn Deck.differs_only_above(self, name: Str, other: Deck) -> Bool {
+  @ceiling == other.ceiling
+    and @margin == other.margin
+    and @labware == other.labware
+    and every item in @labware {
+      item.name == name or @margin_for(item.name) == other.margin_for(item.name)
+    }
 }
