@@ -42,6 +42,9 @@ demo/main.stet is a longer example, which `stet run demo/main.stet` builds and r
 | `deck.route_move(tool, reach, move)` | The same for one move. |
 | `deck.margin_for(name)` | Returns the margin in force above an item. |
 | `deck.shrink_margin(name, margin)` | Gives one item a smaller margin. See below. |
+| `deck.to_json()` | Returns the deck as JSON text. See below. |
+| `Deck.from_json(text)` | Reads a deck from text or bytes, and fails if the file is faulty or has a shrunk margin. |
+| `Deck.from_json_shrinking(text, Deck.shrink_margin)` | The same, but reads shrunk margins too. |
 
 - **Z** is the gantry's height above the deck's surface. The tool reaches `length` below it, and a
   load `overhang` below that.
@@ -115,6 +118,63 @@ reported first. Every refusal prints as a message for an operator.
   Routing shrinks nothing, so it works in a lab that forbids that.
 - **The best detour** is the shortest, then the one with the fewest legs, then the one whose highest
   leg is lowest. The same request always gets the same route.
+
+## Saving a deck
+```stet
+import io
+import lab/travelheight { Deck, Footprint, Labware, Move, Point, Tool }
+
+fn main() {
+  footprint = Footprint { x: 150_000, y: 0, width: 127_760, depth: 85_480 }
+  block = Labware { name: "block", footprint, height: 44_000 }
+  io.save("demo-deck.json", Deck.new(ceiling: 200_000, labware: [block]).to_json())
+
+  // This could be another program, on another robot.
+  deck = Deck.from_json(io.read("demo-deck.json"))
+
+  tool = Tool { length: 150_000, footprint: Footprint.centered(20_000, 80_000), load: :empty }
+  move = Move { from: Point { x: 0, y: 43_000 }, to: Point { x: 400_000, y: 43_000 } }
+  match deck.plan_move(tool, move) {
+    :travel_at(z) => Console.print("travel at {z}")
+    :refused(refusal) => fail refusal
+  }
+}
+```
+
+That's demo/save.stet, and `stet run demo/save.stet` prints `travel at 199000`. The same deck always
+gives the same text. It's written on one line, which `json.pretty` can indent:
+
+```json
+{"ceiling": 200000, "margin": 5000, "labware": [
+  {"name": "block",
+   "footprint": {"x": 150000, "y": 0, "width": 127760, "depth": 85480},
+   "height": 44000, "margin": 5000}
+]}
+```
+
+The first margin is the deck's own. Each item is listed in the deck's order, with the margin in force
+above it. You can edit the file by hand, since spacing and the order of an object's fields don't
+matter. If you raise the deck's margin, raise each item's too, or they'll count as shrunk.
+
+Nothing has a default. Reading fails with a `ReadError`, which prints as a message:
+
+| When | Error |
+|-|-|
+| The text isn't JSON of this form, or a field is unknown, repeated, missing, null, of the wrong kind or out of range | `:malformed(path, reason)`, with a path such as `labware[0].height` |
+| Two items share a name | `:duplicate_name(name)` |
+| An item's margin is below 0.5 mm | `:margin_below_floor(name)` |
+| An item's margin is above the deck's own | `:margin_above_deck(name)` |
+| An item's margin is below the deck's own, and the reader wasn't handed `Deck.shrink_margin` | `:margin_shrunk(name)` |
+
+**A file can't shrink a margin by itself,** or it would be a way round a lab's ban. A program that
+may shrink margins reads any saved deck by handing over the marked function:
+
+```stet
+deck = Deck.from_json_shrinking(io.read("deck.json"), Deck.shrink_margin)
+```
+
+In a lab that forbids shrinking, that line doesn't build, and `Deck.from_json` refuses the file. To
+use it there, set each item's margin back to the deck's own.
 
 ## Keeping tools in a file
 Put a `Tool` in a record of your own, such as `data Setup is Json { tool: Tool }`, and use
@@ -214,6 +274,17 @@ And of routes:
   table gives. A move that `plan_move` allows, with both ends in reach, is one leg at the same height.
 - Every move in a list gets its own routing, in order, which is the one that it would get alone.
 
+And of saved decks, where the same deck is one with the same ceiling, margin and items in order, and
+the same margin in force above each:
+- Any deck that's saved reads back as the same deck, by `from_json_shrinking` with
+  `Deck.shrink_margin`. If nothing is shrunk, it does by `from_json` too.
+- The same deck gives the same text, and the same plans, routes and refusals.
+- Either reader gives a deck only if the text is JSON of the file's form, its names differ, and each
+  item's margin is from 0.5 mm up to the deck's own. That deck has just the file's values.
+- Every such text is read, however it's spaced or ordered, except that `from_json` refuses one with
+  a shrunk margin. No deck from `from_json` has a margin below the deck's own.
+- No text makes reading panic or run forever.
+
 The compiler also checks that only `shrink_margin` calls the function that stores a shrunk margin,
 and that a caller can't write to a deck's fields.
 
@@ -224,14 +295,20 @@ and that a caller can't write to a deck's fields.
 - The claims about methods cover any that's added and edits a deck in place. They wouldn't cover a
   new plain function, a new method that returns another deck, or a new planning function. One of
   those fails test/interface.sh until it's listed there, but whoever lists it has to write its claims.
+- The file's form is what strict JSON decoding takes for the types in saving.stet. That those types
+  are the form shown above is only tested.
+- They don't cover `from_json_shrinking` with a function of your own in place of `Deck.shrink_margin`.
 - A number's range is checked at run time, where a caller passes one that isn't known to fit.
 
 ### What's only tested
 - From a lab's own program (test/ban.sh): that `shrink_margin` is marked `restricted` and as an
   opt-out, that a ban on it stops the build, even where an integrator's package makes the call, that
-  a deck's margin under 5 mm stops the build or the program, that a deck can't be loaded from JSON
-  or bytes, that a height, a length, a load, an overhang or a reach's edge can't be left out in
-  code, and that routing works under the ban.
+  a deck's margin under 5 mm stops the build or the program, that a deck can't be loaded by
+  `json.decode` or from bytes, that a height, a length, a load, an overhang or a reach's edge can't
+  be left out in code, that routing, saving and `from_json` work under the ban, and that handing
+  `Deck.shrink_margin` to the reader doesn't build under it.
+- That a deck's file has the fields shown above, that it's refused if any is missing, null, repeated,
+  unknown, of the wrong kind or out of range, and which error each fault gets (tests/saving.tests).
 - That a JSON file is refused if any value of a tool, a load, an item, a footprint, a point, a move
   or a reach is missing, misspelled, misplaced or null, and that only `"empty"` is read as an empty
   tool (tests/files.tests).
@@ -244,3 +321,7 @@ second (test/large.stet).
 A detour takes memory in proportion to the square of the number of items at worst, and time to its
 cube. On the hardest decks of 100 items, where no two edges line up, one took about 0.3 s and 30 MB
 (test/large_routes.stet). With the items in rows, it takes under a millisecond.
+
+Saving and reading take time in proportion to the items, and reading more for shrunk ones, in
+proportion to those times all the items. 10,000 items that were all shrunk took 0.2 s
+(test/large_file.stet).
