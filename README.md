@@ -240,65 +240,72 @@ reach into an integrator's package, which can't call the function anyway unless 
 length.
 
 ## What's proved
+An item is "beneath" a footprint when the two share a spot on the deck, edges included. The tool and
+its load count as one body, so its lowest point has to clear whatever is beneath either of them.
+"Lowest", "best" and "no way round" all go by that rule, even where only the higher part would pass
+over an item.
+
+Of plans:
 - At every moment of a planned move, the tool and its load are above each item beneath them by at
   least that item's margin, and above the deck by the deck's margin.
-- An item is "beneath" a footprint exactly when the two share a spot on the deck, edges included.
-- The height is the lowest at which the bottom of the loaded tool keeps those margins from all that
-  either footprint passes over. The swept path is exact, even on a diagonal.
+- The height is the lowest that keeps those margins. The swept path is exact, even on a diagonal.
 - A move is refused exactly when that height is above the ceiling, so no height is ever clipped. The
   refusal gives that height, and names the first item that needs it, or none if the bare deck does.
 - Every move in a list gets its own verdict, in order.
-- No margin is below 0.5 mm, and on a new deck none is below 5 mm.
-- No two items on a deck share a name, whatever code made or changed it.
-- No method changes a deck's labware, its ceiling or its own margin, and none but `shrink_margin`
-  changes the margin above an item.
-- An item has less than the deck's own margin only if a shrunk one is stored for it.
-- Shrinking one item's margin changes no other margin, and a refused shrink changes nothing.
-- A deck or a shrink is refused only for the reasons above, and the error gives one that applies.
-- Any tool, empty or loaded, that's written as JSON in a record that holds just the tool reads back
-  as the same tool, by ordinary or strict decoding. That a faulty file is refused is only tested.
-- Given values in range, no call panics or runs forever.
 
-And of routes:
+Of routes:
 - No leg is above the ceiling. At every moment of every leg, the tool and its load are above each
   item beneath them by that item's margin, and above the deck by the deck's margin.
 - On a detour, the same holds of each item within the deck's own margin to the side, whatever has
   been shrunk. Each leg runs along X or Y, goes somewhere, and is at the lowest height that does this.
-- A route begins at your start and finishes at your end, its legs join up, and both ends of each leg
-  are in reach, and so all of that straight leg is.
-- You're told that there's no way round only when no detour exists. If one exists, the move isn't
-  refused at all.
+- A route begins at your start and finishes at your end, its legs join up, and it stays in reach.
+- If there's a detour, the move isn't refused. Only a way along X and Y with that room to the side
+  counts, so a diagonal or a tighter way may exist when you're told that there's none.
 - No other detour is better, by length, then legs, then highest leg. That's among all detours between
   whole micrometres, and not just those that the search tries.
-- Each move gets the first answer in the table that applies, with the end and the refusal that the
-  table gives. A move that `plan_move` allows, with both ends in reach, is one leg at the same height.
-- Every move in a list gets its own routing, in order, which is the one that it would get alone.
+- Each move gets the first answer that applies in the table of routes above, refusal and all. A move
+  that `plan_move` allows, with both ends in reach, is one leg at the same height.
+- Every move in a list gets its own answer, in order, which is the one that it would get alone.
 
-And of saved decks, where the same deck is one with the same ceiling, margin and items in order, and
-the same margin in force above each:
+Of decks and margins:
+- No margin is below 0.5 mm. On a deck from `Deck.new`, none is below 5 mm.
+- Only `shrink_margin` can give an item less than the deck's own margin. That a lab's ban on it stops
+  the build is only tested.
+- Shrinking one item's margin changes no other margin, and a refused shrink changes nothing.
+- No two items on a deck share a name.
+- No method changes a deck's labware, its ceiling or its own margin, and none but `shrink_margin`
+  changes the margin above an item. The compiler stops a caller from writing to a deck's fields.
+- `Deck.new` and `shrink_margin` fail only for the reasons given above, and the error gives one that
+  applies.
+
+Of files:
 - Any deck that's saved reads back as the same deck, by `from_json_shrinking` with
-  `Deck.shrink_margin`. If nothing is shrunk, it does by `from_json` too.
+  `Deck.shrink_margin`. If nothing is shrunk, it does by `from_json` too. The same deck means the
+  same ceiling, margin and items in order, with the same margin above each.
 - The same deck gives the same text, and the same plans, routes and refusals.
-- Either reader gives a deck only if the text is JSON of the file's form, its names differ, and each
-  item's margin is from 0.5 mm up to the deck's own. That deck has just the file's values.
-- Every such text is read, however it's spaced or ordered, except that `from_json` refuses one with
-  a shrunk margin. No deck from `from_json` has a margin below the deck's own.
-- No text makes reading panic or run forever.
+- A file gives a deck only if it's JSON of the right form, no two items share a name, and each item's
+  margin is from 0.5 mm up to the deck's own. The deck has exactly the file's values.
+- Every such file is read, however it's spaced or ordered, except that `from_json` refuses one with a
+  shrunk margin. No deck from `from_json` has a margin below the deck's own.
+- A tool, empty or loaded, that's saved in a record that holds just the tool reads back as the same
+  tool, by `json.decode` or `json.decode_strict`. That a tool's faulty file is refused is only tested.
 
-The compiler also checks that only `shrink_margin` calls the function that stores a shrunk margin,
-and that a caller can't write to a deck's fields.
+No call panics or runs forever if its numbers are in range, and reading a deck never does, whatever
+the text.
 
 ### Where the proofs stop
 - They take the heights, footprints and moves as given. They can't know that those are true, or that
   the robot keeps to a straight line and changes height only at the corners.
+- They promise no room to the side on a straight move, even one that you asked to route.
 - They don't cover time, or running out of memory.
-- The claims about methods cover any that's added and edits a deck in place. They wouldn't cover a
-  new plain function, a new method that returns another deck, or a new planning function. One of
-  those fails test/interface.sh until it's listed there, but whoever lists it has to write its claims.
-- The file's form is what strict JSON decoding takes for the types in saving.stet. That those types
-  are the form shown above is only tested.
+- The "right form" of a deck's file is whatever strict JSON decoding accepts for the types in
+  saving.stet. That this is the form shown above is only tested, and so is which error a fault gets.
 - They don't cover `from_json_shrinking` with a function of your own in place of `Deck.shrink_margin`.
-- A number's range is checked at run time, where a caller passes one that isn't known to fit.
+  Such a function can change the deck that's read without any error.
+- A number that's out of range panics if you pass it directly, as "Using it" says.
+- If you add to this package, the rules for decks cover any new method that edits a deck in place.
+  They don't cover any other new function, such as one that makes a deck or plans a move. It fails
+  test/interface.sh until it's listed there, and whoever lists it has to write its claims.
 
 ### What's only tested
 - From a lab's own program (test/ban.sh): that `shrink_margin` is marked `restricted` and as an
