@@ -1,0 +1,121 @@
+# Checks a lab's ban against an integrator who added this package under the scope that's given. The
+# integrator makes README.md's first example, and the lab prints its height.
+#
+# Adding the package under a new scope takes half a minute, so each scope has a script of its own
+# that runs this one.
+set -e
+
+scope=$1
+package=$PWD
+work=$(mktemp -d)
+trap 'rm -rf "$work"' EXIT
+status=0
+
+start_project() {
+  mkdir -p "$work/$1"
+  cd "$work/$1"
+  head -n 1 "$package/package.stet" > package.stet
+}
+
+# Takes the module's name, what it uses, and a line that edits the deck.
+write_module() {
+  cat > "$1.stet" <<END
+pub module
+
+import $scope/travelheight { Deck, Footprint, Labware, Load, Move, Point, Tool }
+
+pub fn height() -> Int $2 {
+  footprint = Footprint { x: 150_000, y: 0, width: 127_760, depth: 85_480 }
+  block = Labware { name: "block", footprint, height: 44_000 }
+  var deck = Deck.new(200_000, [block]) catch _ { return 0 }
+  { $3 } catch _ { return 0 }
+
+  tips = Load { overhang: 50_000, footprint: Footprint.centered(6_000, 69_000) }
+  body = Footprint.centered(20_000, 80_000)
+  tool = Tool { length: 100_000, footprint: body, load: :carrying(tips) }
+  move = Move { from: Point { x: 0, y: 43_000 }, to: Point { x: 400_000, y: 43_000 } }
+  if deck.plan_move(tool, move) is :travel_at(z) { z } else { 0 }
+}
+END
+}
+
+# Leaves the lab with no limits, and its integrator with these rights.
+give_rights() {
+  name=$scope/travelheight/travelheight
+  if [ "$scope" = lab ]; then name=travelheight; fi
+  case $1 in
+    granted) sed "/^package vendor/a\\
+  may use $name.Deck.shrink_margin" as-added ;;
+    trusted) sed '/^package vendor/s/$/ trusted/' as-added ;;
+  esac > without-limits
+  cp without-limits package.stet
+}
+
+set_limits() {
+  { cat without-limits; printf '\nlimits\n'; printf '  %s\n' "$@"; } > package.stet
+}
+
+by_name='nobody may use lab/travelheight.Deck.shrink_margin'
+on_opt_outs='nobody may use other opt-outs'
+
+# Takes the module that the lab calls, and the height that it has to get, or "banned".
+expect_outcome() {
+  printf 'import vendor/%s as chosen\n\nfn main() { Console.print("{chosen.height()}") }\n' "$1" \
+    > src/main.stet
+  if stet build --dev -o program > build.log 2>&1; then
+    outcome=$(./program)
+  elif grep -Eq 'shrink_margin, which nobody may use|opt-outs` refuses .*shrink_margin' build.log
+  then
+    outcome=banned
+  else
+    outcome=$(cat build.log)
+  fi
+  if [ "$outcome" != "$2" ]; then
+    echo "$1 gave $outcome, and not $2, in this lab:"
+    sed 's/ sha384:[0-9a-f]*//; /^$/d' package.stet
+    status=1
+  fi
+}
+
+# Takes the package that the lab calls, and what has to come of shrinking there.
+expect_shrinking() {
+  expect_outcome "$1" 199000
+  expect_outcome "$1/by_call" "$2"
+  expect_outcome "$1/by_file" "$2"
+}
+
+# What shrinks a margin without the ban doesn't build with it, and the rest still does.
+expect_ban_to_hold() {
+  expect_shrinking "$1" 195000
+
+  # README.md offers either ban.
+  set_limits "$by_name"
+  expect_shrinking "$1" banned
+  set_limits "$on_opt_outs"
+  expect_shrinking "$1" banned
+  set_limits "$by_name" "$on_opt_outs"
+  expect_shrinking "$1" banned
+}
+
+start_project methods
+stet add "$package" "$scope/travelheight"
+write_module methods '' 'deck = Deck.from_json(deck.to_json())'
+write_module by_call 'uses Deck.shrink_margin' 'deck.shrink_margin("block", 1_000)'
+write_module by_file 'uses Deck.shrink_margin' \
+  'deck = Deck.from_json_shrinking(deck.to_json().replace("5000}", "1000}"), Deck.shrink_margin)'
+
+# The lab's own copy is made as `stet add` would make it, without checking the same files again.
+start_project lab
+mkdir src deps
+cp -R "../methods/deps/$scope.travelheight" deps/lab.travelheight
+cp "../methods/deps/$scope.travelheight.laid" deps/lab.travelheight.laid
+sed "s|^package $scope/|package lab/|" ../methods/package.stet > package.stet
+
+stet add ../methods vendor/methods
+cp package.stet as-added
+for rights in granted trusted; do
+  give_rights $rights
+  expect_ban_to_hold methods
+done
+
+exit $status
