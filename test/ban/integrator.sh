@@ -47,6 +47,7 @@ give_rights() {
     granted) sed "/^package vendor/a\\
   may use $name.Deck.shrink_margin" as-added ;;
     trusted) sed '/^package vendor/s/$/ trusted/' as-added ;;
+    all-trusted) sed '/^package /s/$/ trusted/' as-added ;;
   esac > without-limits
   cp without-limits package.stet
 }
@@ -104,18 +105,31 @@ write_module by_call 'uses Deck.shrink_margin' 'deck.shrink_margin("block", 1_00
 write_module by_file 'uses Deck.shrink_margin' \
   'deck = Deck.from_json_shrinking(deck.to_json().replace("5000}", "1000}"), Deck.shrink_margin)'
 
-# The lab's own copy is made as `stet add` would make it, without checking the same files again.
-start_project lab
-mkdir src deps
-cp -R "../methods/deps/$scope.travelheight" deps/lab.travelheight
-cp "../methods/deps/$scope.travelheight.laid" deps/lab.travelheight.laid
-sed "s|^package $scope/|package lab/|" ../methods/package.stet > package.stet
-
+# A lab may never have heard of the scope, if it's that of its integrator's own supplier.
+start_project reseller
 stet add ../methods vendor/methods
-cp package.stet as-added
-for rights in granted trusted; do
-  give_rights $rights
-  expect_ban_to_hold methods
+pass_on() {
+  printf 'pub module\n\nimport vendor/%s as inner\n\npub fn height() -> Int { inner.height() }\n' "$1"
+}
+pass_on methods > reseller.stet
+pass_on methods/by_call > by_call.stet
+pass_on methods/by_file > by_file.stet
+
+for integrator in methods reseller; do
+  # The lab's own copy is made as `stet add` would make it, without checking the same files again.
+  start_project "lab-of-$integrator"
+  mkdir src deps
+  cp -R "../methods/deps/$scope.travelheight" deps/lab.travelheight
+  cp "../methods/deps/$scope.travelheight.laid" deps/lab.travelheight.laid
+  sed "s|^package $scope/|package lab/|" ../methods/package.stet > package.stet
+
+  # It exits with 3 if it has added a package that still needs a grant.
+  stet add "../$integrator" "vendor/$integrator" || test $? = 3
+  cp package.stet as-added
+  for rights in granted trusted all-trusted; do
+    give_rights $rights
+    expect_ban_to_hold $integrator
+  done
 done
 
 exit $status
