@@ -17,7 +17,9 @@
    move, and no other. A route goes round, or is refused as rule 13 says.
 4. No margin is ever less than half a millimetre.
 5. Shrinking the margin for one item takes no clearance from any other.
-6. If my lab's build forbids the one marked function, no margin is ever shrunk, even by a file.
+6. If my lab's build forbids the one marked function under every scope that its package.stet lists
+   this package under, no margin is ever shrunk through this package, even by a file. That holds
+   whatever an integrator calls it, and whatever rights I gave them.
 7. Every move that I list gets its own answer, in order.
 8. A slip in my file never turns a loaded tool into an empty one. A tool is empty only if I said so.
 9. A tool that I save reads back as the same tool.
@@ -53,6 +55,10 @@
   deck needs that height too, it names none.
 - Any item's margin may be shrunk, however tall it is. A later call replaces an earlier one, and may
   go back up to the deck's own margin.
+- One ban by name misses an integrator who uses another scope. The ban on opt-outs misses a trusted
+  one. So the two together miss one who is both, and only rule 6's bans stop them all.
+- No ban stops a false height or length, a height that's ignored, or planning by other code, such as
+  a pasted or renamed copy of this package's source.
 - The gantry's reach includes its edges, and has no default. The tool may stick out of it. A reach
   whose minimum is above its maximum holds no point, so every start is outside it.
 - A detour's legs run along X or Y, between whole micrometres, and none has zero length.

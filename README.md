@@ -228,16 +228,37 @@ deck.shrink_margin("block", 1_000)
 ```
 
 That fails, and changes nothing, if no item has the name, or the margin is below 0.5 mm or above the
-deck's own. It's the only way to get less than 5 mm. To forbid it, a lab puts this in its own
-package.stet, and then a program that calls it doesn't build:
+deck's own. It's the only way to get less than 5 mm. An integrator's package can only call it if the
+lab trusts that package, or grants it `may use travelheight.Deck.shrink_margin`.
+
+**To forbid shrinking, ban it by name under every scope that your package.stet lists this package
+under.** Each line that begins `package SCOPE/travelheight` needs a ban, even one that came with
+someone else's package. So if you added it as `lab/travelheight`, and an integrator brought
+`acme/travelheight`, write:
 
     limits
       nobody may use lab/travelheight.Deck.shrink_margin
+      nobody may use acme/travelheight.Deck.shrink_margin
 
-The function is marked as an opt-out, so `nobody may use other opt-outs` forbids it too. Both bans
-reach into an integrator's package, which can't call the function anyway unless the lab grants it
-`may use travelheight.Deck.shrink_margin`. Neither can stop a program from giving a false height or
-length.
+Then a program that shrinks a margin doesn't build, whoever makes the call, and whatever you've
+granted or trusted. Look for a new scope whenever you add or upgrade a package. This package can't do
+that for you, since Stet treats each scope's copy as a different package.
+
+No single line is enough:
+
+| Ban | What it misses |
+|-|-|
+| `nobody may use lab/travelheight.Deck.shrink_margin` | An integrator who uses another scope, and has your grant or your trust |
+| `nobody may use other opt-outs` | An integrator that you've marked `trusted`, whatever its scope |
+| Those two together | A trusted integrator who uses another scope |
+
+The ban on opt-outs is still worth adding, since it catches a scope that you overlook, unless the
+integrator is trusted. To check a program, run `stet needs`, which names `shrink_margin` among its
+opt-outs if it's used under any scope.
+
+**No ban can stop** a program from giving a false height or length, from ignoring the height that it's
+given, or from planning with code of its own. That includes this package's source, if an integrator
+pastes it into their own package or renames its files.
 
 ## What's proved
 An item is "beneath" a footprint when the two share a spot on the deck, edges included. The tool and
@@ -314,6 +335,8 @@ the text.
   `json.decode` or from bytes, that a height, a length, a load, an overhang or a reach's edge can't
   be left out in code, that routing, saving and `from_json` work under the ban, and that handing
   `Deck.shrink_margin` to the reader doesn't build under it.
+- That a ban for each scope stops an integrator or its supplier, whether granted or trusted, and what
+  each ban misses alone (test/ban/integrator.sh).
 - That a deck's file has the fields shown above, that it's refused if any is missing, null, repeated,
   unknown, of the wrong kind or out of range, and which error each fault gets (tests/saving.tests).
 - That a JSON file is refused if any value of a tool, a load, an item, a footprint, a point, a move

@@ -53,11 +53,15 @@ give_rights() {
 }
 
 set_limits() {
-  { cat without-limits; printf '\nlimits\n'; printf '  %s\n' "$@"; } > package.stet
+  { cat without-limits; printf '\nlimits\n%s\n' "$1"; } > package.stet
 }
 
-by_name='nobody may use lab/travelheight.Deck.shrink_margin'
-on_opt_outs='nobody may use other opt-outs'
+# README.md's rule, which is a ban by name for each scope that the lab lists this package under.
+forbid_shrinking() {
+  set_limits "$(sed -n \
+    's|^package \([^ /]*\)/travelheight .*|  nobody may use \1/travelheight.Deck.shrink_margin|p' \
+    as-added)"
+}
 
 # Takes the module that the lab calls, and the height that it has to get, or "banned".
 expect_outcome() {
@@ -85,17 +89,18 @@ expect_shrinking() {
   expect_outcome "$1/by_file" "$2"
 }
 
-# What shrinks a margin without the ban doesn't build with it, and the rest still does.
+# Takes the package that the lab calls, and the rights that it has.
 expect_ban_to_hold() {
+  # What shrinks a margin without the ban doesn't build with it, and the rest still does.
   expect_shrinking "$1" 195000
+  forbid_shrinking
+  expect_shrinking "$1" banned
 
-  # README.md offers either ban.
-  set_limits "$by_name"
-  expect_shrinking "$1" banned
-  set_limits "$on_opt_outs"
-  expect_shrinking "$1" banned
-  set_limits "$by_name" "$on_opt_outs"
-  expect_shrinking "$1" banned
+  # Each ban alone stops and misses just what README.md says.
+  set_limits '  nobody may use lab/travelheight.Deck.shrink_margin'
+  if [ "$scope" = lab ]; then expect_shrinking "$1" banned; else expect_shrinking "$1" 195000; fi
+  set_limits '  nobody may use other opt-outs'
+  if [ "$2" = granted ]; then expect_shrinking "$1" banned; else expect_shrinking "$1" 195000; fi
 }
 
 start_project methods
@@ -128,7 +133,7 @@ for integrator in methods reseller; do
   cp package.stet as-added
   for rights in granted trusted all-trusted; do
     give_rights $rights
-    expect_ban_to_hold $integrator
+    expect_ban_to_hold $integrator $rights
   done
 done
 
