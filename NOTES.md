@@ -1,12 +1,7 @@
 # Notes
 
 ## Open questions
-- Should a lab that forbids shrinking be able to read a deck that was saved with a shrunk margin?
-  The ticket asks that a saved deck read back in any program, but rule 6 says that no margin is ever
-  shrunk in that lab. For now rule 6 wins, and the file is refused there. The package can't tell
-  whether a build has the ban, so a program that may shrink says so, by handing the marked function
-  to the reader. Such a file is never read with the margin silently put back, since that would be
-  a different deck.
+None.
 
 ## Rules that must always hold
 1. My tool never hits labware. A move's height is at least each item's height under its swept path,
