@@ -33,6 +33,9 @@ fn file_with(rest: Str) -> Text {
     + "}}"
 }
 
+// As README.md says.
+fn read_tool(file: Str) -> Tool { json.decode<Setup>(file).tool }
+
 fn expect_refusal(file: Str, naming: Str) {
   expect json.decode<Setup>(file) fails json.Error(e) and "{e}".contains(naming)
   expect json.decode_strict<Setup>(file) fails json.Error(e) and "{e}".contains(naming)
@@ -40,7 +43,8 @@ fn expect_refusal(file: Str, naming: Str) {
 
 test "a saved tool reads back, and gets its height" {
   (tool, height) = each((loaded, 199_000), (empty, 149_000))
-  read = json.decode<Setup>(json.encode(Setup { tool })).tool
+  read = read_tool(json.encode(Setup { tool }))
+  expect json.decode<Setup>(json.encode(Setup { tool })).tool == read
   expect read == tool
   expect over_block(read) == :travel_at(height)
 }
@@ -84,6 +88,19 @@ test "a tool whose load is beside it, and not inside it, is refused" {
   load = file.remove_at(["tool", "load"]) else panic("a loaded tool has a load")
   expect file.put("load", load)
   expect_refusal(file.json(), naming: "load")
+}
+
+const carried_tips = `{"carrying":` + tips_json + "}"
+
+test "an empty tool is refused if it has tips under another name" {
+  name = each("laod", "Load", "carrying")
+  file = file_with(`,"load":"empty",` + json.quote(name) + ":" + each(tips_json, carried_tips))
+  expect read_tool(file) fails json.Error(e) and e.path == "tool.{name}"
+}
+
+test "an empty tool is refused if a second load is beside it" {
+  file = file_with(`,"load":"empty"`).trim_suffix("}") + `,"load":` + carried_tips + "}"
+  expect read_tool(file) fails json.Error(e) and e.path == "load"
 }
 
 test "a load whose overhang has a misspelled name is refused" {
