@@ -166,3 +166,22 @@ test "no value that a lab gives is filled in, whichever has a slip" (method: Met
     }
   }
 }
+
+// Each object is found in what's written, and the load goes first or last in it.
+test "a stray load is refused wherever it is, and whatever it's called" (
+  tool: Tool,
+  any_name: Text,
+) {
+  file = json.encode(Setup { tool })
+  name = each(any_name, "load", "carrying", "empty", "tool")
+  member = json.quote(name) + ":" + each(tips_json, carried_tips)
+  for at, byte in file.bytes {
+    damaged = match byte {
+      '{' => file[..at + 1] + member + "," + file[at + 1..]
+      '}' => file[..at] + "," + member + file[at..]
+      else => continue
+    }
+
+    expect read_tool(damaged) fails json.Error(_)
+  }
+}
