@@ -17,6 +17,7 @@ None.
    whatever an integrator calls it, and whatever rights I gave them.
 7. Every move that I list gets its own answer, in order.
 8. A slip in my file never turns a loaded tool into an empty one. A tool is empty only if I said so.
+   If I read it strictly, as README.md says, a stray load in its file never gives me an empty tool.
 9. A tool that I save reads back as the same tool.
 10. A detour never hits or grazes labware. Under the ceiling, my tool and its load clear everything
     beneath them, or within the deck's margin to the side, by that item's margin.

@@ -177,8 +177,16 @@ In a lab that forbids shrinking, that line doesn't build, and `Deck.from_json` r
 use it there, set each item's margin back to the deck's own.
 
 ## Keeping tools in a file
-Put a `Tool` in a record of your own, such as `data Setup is Json { tool: Tool }`, and use
-`json.encode` and `json.decode<Setup>`. An empty tool is written like this:
+Put a `Tool` in a record of your own. Write it with `json.encode`, and **read it only with
+`json.decode_strict`:**
+
+```stet
+data Setup is Json { tool: Tool }
+
+fn read_tool(file: Str) -> Tool { json.decode_strict<Setup>(file).tool }
+```
+
+An empty tool is written like this:
 
 ```json
 {"tool": {
@@ -201,13 +209,18 @@ And a loaded one like this:
 }}
 ```
 
-If `load` is missing, misspelled, null or anything else, the file is refused, with an error such as
-`"tool.load": is needed`. Labware, footprints, loads, points, moves and reaches have no defaults
-either. Don't make your own record's fields optional or give them defaults, or a misspelled list of
-labware could be read as a bare deck.
+If `load` is missing, null or anything else, the file is refused, with an error such as
+`"tool.load": is needed`. So is a file with a name that's unknown or repeated, in the tool or beside
+it, and the error may then point to that name and not to the load. Labware, footprints, loads, points,
+moves and reaches have no defaults either. Don't make your own record's fields optional or give them
+defaults, or a list of labware that was left out could be read as a bare deck.
 
-`json.decode_strict` also refuses a name that it doesn't know. If that's nothing like "load", its
-error points to the name, and not to the missing load.
+**Any other way of decoding can lose a load, and crash the tool.** `json.decode` and `json.try_decode`
+skip a name that they don't know, and this package can't stop that in a record of yours. If a file has
+`"load": "empty"`, and also tips under `"laod"` or beside the tool, they read an empty tool. Its moves
+are then too low by the tips' overhang, which is 50 mm here. So don't use them, don't pass
+`ignores_unknown_names`, and don't give your record a field that takes any name, such as a
+`json.Unknown`.
 
 ### Bringing older files and code up to date
 A tool that was saved before it had to say whether it's empty is refused, until you make this change:
@@ -218,6 +231,7 @@ A tool that was saved before it had to say whether it's empty is refused, until 
 | Loaded | `"load": {…}` becomes `"load": {"carrying": {…}}`. | `load: tips` becomes `load: :carrying(tips)`. |
 
 Check that each tool really is empty before you say so, since a file with no load may have lost it.
+If your code reads a tool with `json.decode`, change that to `json.decode_strict`.
 
 ## Shrinking a margin, and forbidding it
 If an item is too tall to clear, an integrator can shrink the margin above it, as far as 0.5 mm.
@@ -309,7 +323,7 @@ Of files:
 - Every such file is read, however it's spaced or ordered, except that `from_json` refuses one with a
   shrunk margin. No deck from `from_json` has a margin below the deck's own.
 - A tool, empty or loaded, that's saved in a record that holds just the tool reads back as the same
-  tool, by `json.decode` or `json.decode_strict`. That a tool's faulty file is refused is only tested.
+  tool by `json.decode_strict`. That a tool's faulty file is refused is only tested.
 
 No call panics or runs forever if its numbers are in range, and reading a deck never does, whatever
 the text.
@@ -340,8 +354,8 @@ the text.
 - That a deck's file has the fields shown above, that it's refused if any is missing, null, repeated,
   unknown, of the wrong kind or out of range, and which error each fault gets (tests/saving.tests).
 - That a JSON file is refused if any value of a tool, a load, an item, a footprint, a point, a move
-  or a reach is missing, misspelled, misplaced or null, and that only `"empty"` is read as an empty
-  tool (tests/files.tests).
+  or a reach is missing, misspelled, misplaced or null, that only `"empty"` is read as an empty tool,
+  and that `json.decode_strict` refuses a stray load anywhere in a tool's file (tests/files.tests).
 - That the margin is 5 mm if it's left out, and that lengths reach 10^18 µm.
 - The wording of messages.
 

@@ -34,11 +34,11 @@ fn file_with(rest: Str) -> Text {
 }
 
 // As README.md says.
-fn read_tool(file: Str) -> Tool { json.decode<Setup>(file).tool }
+fn read_tool(file: Str) -> Tool { json.decode_strict<Setup>(file).tool }
 
 fn expect_refusal(file: Str, naming: Str) {
   expect json.decode<Setup>(file) fails json.Error(e) and "{e}".contains(naming)
-  expect json.decode_strict<Setup>(file) fails json.Error(e) and "{e}".contains(naming)
+  expect read_tool(file) fails json.Error(e) and "{e}".contains(naming)
 }
 
 test "a saved tool reads back, and gets its height" {
@@ -101,6 +101,13 @@ test "an empty tool is refused if it has tips under another name" {
 test "an empty tool is refused if a second load is beside it" {
   file = file_with(`,"load":"empty"`).trim_suffix("}") + `,"load":` + carried_tips + "}"
   expect read_tool(file) fails json.Error(e) and e.path == "load"
+}
+
+test "a reader that isn't strict loses a stray load, as README.md warns" {
+  file = file_with(`,"load":"empty","laod":` + tips_json)
+  expect json.decode<Setup>(file).tool == empty
+  expect json.try_decode<Setup>(file) == Setup { tool: empty }
+  expect json.decode_strict<Setup>(file, ignores_unknown_names: true).tool == empty
 }
 
 test "a load whose overhang has a misspelled name is refused" {
