@@ -182,6 +182,22 @@ test "a deck's margin below the standard one is refused" {
   expect_refusal(file_of([]).replace("5000", "4999"), naming: "margin")
 }
 
+test "an item's margin that's far out of range is refused as one that's just out is" {
+  (margin, message) = each(
+    (-1, "the margin above block can't be less than 500 µm"),
+    (1_000_000_000_000_000_001, "the margin above block can't be more than the deck's own"),
+  )
+
+  expect_refusal(file_of([block_with_margin(margin)]), naming: message)
+}
+
+test "a negative margin for the deck is refused with the least that it may be" {
+  expect_refusal(
+    file_of([]).replace("5000", "-1"),
+    naming: "margin in the deck's file: must be 5000 to 1000000000000000000",
+  )
+}
+
 test "a file can't shrink a margin by itself, even to 5 mm or more" {
   text = each(
     file_of([block_with_margin(4_999)]),
