@@ -342,6 +342,11 @@ const numbers: List<(Text, Text)> = [
   (`"margin": 5000}`, "labware[0].margin"),
 ]
 
+fn file_with_number(member: Str, value: Str) -> Text {
+  number = member.words().list()[1].trim_chars(ascii_set(",}"))
+  file.replace(member, member.replace(number, value))
+}
+
 test "every number is refused by its path if it's null, of the wrong kind or out of range" {
   (member, path) = each(numbers)
   value = each(
@@ -356,9 +361,27 @@ test "every number is refused by its path if it's null, of the wrong kind or out
     "-1000000000000000001",
   )
 
-  number = member.words().list()[1].trim_chars(ascii_set(",}"))
-  text = file.replace(member, member.replace(number, value))
+  text = file_with_number(member, value)
   expect Deck.from_json_shrinking(text, Deck.shrink_margin) fails :malformed(at, _) and at == path
+}
+
+// The message, or none if the file is read.
+fn refusal_of(member: Str, value: Int) -> Text? {
+  _ = Deck.from_json_shrinking(file_with_number(member, "{value}"), Deck.shrink_margin) catch e {
+    return "{e}"
+  }
+
+  none
+}
+
+test "a limit that an error gives is accepted, and the next number beyond it isn't" (drawn: Int) {
+  (member, _) = each(numbers)
+  value = each(drawn, -1, 0, 499, 4_999, 5_001, Int.min_value(), Int.max_value())
+  message = refusal_of(member, value) else return
+  for limit in message.words().filter_map(word => word.to_int()) {
+    expect refusal_of(member, limit) is none
+    expect refusal_of(member, limit - 1) is not none or refusal_of(member, limit + 1) is not none
+  }
 }
 
 test "only a coordinate may be negative" {
