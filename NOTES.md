@@ -69,4 +69,6 @@ None.
   own counts as shrunk, even if it's 5 mm or more.
 - A number in a deck's file is written in whole digits, so 44000.0 and 4.4e4 are refused. So is a
   number in quotation marks, however large, and a field that's given twice.
+- A limit that an error gives is the real one. An item's margin that's out of range is refused by the
+  item's name, unless it doesn't fit in 64 bits. Such a number is refused by its path, with no limit.
 - A deck's file is UTF-8, and may begin with a byte-order mark.

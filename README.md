@@ -162,7 +162,7 @@ Nothing has a default. Reading fails with a `ReadError`, which prints as a messa
 |-|-|
 | The text isn't JSON of this form, or a field is unknown, repeated, missing, null, of the wrong kind or out of range | `:malformed(path, reason)`, with a path such as `labware[0].height` |
 | Two items share a name | `:duplicate_name(name)` |
-| An item's margin is below 0.5 mm | `:margin_below_floor(name)` |
+| An item's margin is below 0.5 mm, even if it's negative | `:margin_below_floor(name)` |
 | An item's margin is above the deck's own | `:margin_above_deck(name)` |
 | An item's margin is below the deck's own, and the reader wasn't handed `Deck.shrink_margin` | `:margin_shrunk(name)` |
 
@@ -352,7 +352,8 @@ the text.
 - That a ban for each scope stops an integrator or its supplier, whether granted or trusted, and what
   each ban misses alone (test/ban/integrator.sh).
 - That a deck's file has the fields shown above, that it's refused if any is missing, null, repeated,
-  unknown, of the wrong kind or out of range, and which error each fault gets (tests/saving.tests).
+  unknown, of the wrong kind or out of range, which error each fault gets, and that a limit in an
+  error is the real one (tests/saving.tests).
 - That a JSON file is refused if any value of a tool, a load, an item, a footprint, a point, a move
   or a reach is missing, misspelled, misplaced or null, that only `"empty"` is read as an empty tool,
   and that `json.decode_strict` refuses a stray load anywhere in a tool's file (tests/files.tests).

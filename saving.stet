@@ -10,7 +10,9 @@ data ItemEntry {
   name: Text,
   footprint: FootprintEntry,
   height: Number<Length>,
-  margin: Number<Length>,
+
+  // Its range depends on the deck's own margin, so `unshrunk_deck` checks that and words the error.
+  margin: Number<Int>,
 }
 
 data FootprintEntry {

@@ -33,7 +33,8 @@ pub const standard_margin = 5_000
 // No margin can be shrunk below this.
 pub const margin_floor = 500
 
-pub type Margin = Length where it >= standard_margin
+// This isn't built on Length, or a reader would give Length's range for a margin outside both.
+pub type Margin = Int where standard_margin <= it <= sweep.max_length
 
 // The height is that of the item's highest point, measured from the deck's surface.
 pub data Labware { name: Text, footprint: Footprint, height: Length }

@@ -23,7 +23,7 @@ pub type Reach = grid.Reach
 pub type Leg = detour.Leg
 pub const standard_margin = 5_000
 pub const margin_floor = 500
-pub type Margin = Length where it >= standard_margin
+pub type Margin = Int where standard_margin <= it <= sweep.max_length
 pub data Labware { name: Text, footprint: Footprint, height: Length }
 pub type Deck {
 pub data DuplicateName { name: Text }

@@ -347,7 +347,7 @@ fn file_with_number(member: Str, value: Str) -> Text {
   file.replace(member, member.replace(number, value))
 }
 
-test "every number is refused by its path if it's null, of the wrong kind or out of range" {
+test "every number is refused by its place if it's null, of the wrong kind or out of range" {
   (member, path) = each(numbers)
   value = each(
     "null",
@@ -359,10 +359,15 @@ test "every number is refused by its path if it's null, of the wrong kind or out
     "5000.5",
     "1000000000000000001",
     "-1000000000000000001",
+    "18446744073709556616",  // This is 2^64 + 5,000.
   )
 
   text = file_with_number(member, value)
-  expect Deck.from_json_shrinking(text, Deck.shrink_margin) fails :malformed(at, _) and at == path
+  expect Deck.from_json_shrinking(text, Deck.shrink_margin) fails e and match (path[..], value) {
+    ("labware[0].margin", "1000000000000000001") => e is :margin_above_deck("block")
+    ("labware[0].margin", "-1000000000000000001") => e is :margin_below_floor("block")
+    else => e is :malformed(at, _) and at == path
+  }
 }
 
 // The message, or none if the file is read.
@@ -390,7 +395,7 @@ test "only a coordinate may be negative" {
   if path.ends_with(".x") or path.ends_with(".y") {
     expect Deck.from_json(text).to_json() == unspaced(text)
   } else {
-    expect_refusal(text, naming: path)
+    expect_refusal(text, naming: if path == "labware[0].margin" { "above block" } else { path })
   }
 }
 
