@@ -364,8 +364,19 @@ Planning takes time in proportion to moves times items. 100,000 moves over 1,024
 second (test/large.stet).
 
 A detour takes memory in proportion to the square of the number of items at worst, and time to its
-cube. On the hardest decks of 100 items, where no two edges line up, one took about 0.3 s and 30 MB
-(test/large_routes.stet). With the items in rows, it takes under a millisecond.
+cube. These times are for an optimized build and 100 items. "Measured" means in rows, with each
+position, size and height up to 0.5 mm out.
+
+| Deck | A detour, on average | The slowest seen |
+|-|-|-|
+| Exactly in rows | 0.2 ms or less | 2 ms |
+| Measured, with one item too tall | under 1 ms | 20 ms |
+| Measured, with five too tall | 3 ms | 0.1 s |
+| Measured, with twenty too tall | 9 ms | 0.2 s |
+
+The 9,702 moves between 99 measured plates, round one that's too tall, took 1.2 s in all
+(test/measured.sh). The slowest answer is that there's no way round, where no two edges line up. That
+took about 0.3 s and 35 MB (test/large_routes.stet).
 
 Saving and reading take time in proportion to the items, and reading more for shrunk ones, in
 proportion to those times all the items. 10,000 items that were all shrunk took 0.2 s

@@ -1,9 +1,9 @@
-// Finds the best detour, by Dijkstra's search of the grid.
+// Finds the best detour, by an A* search of the grid.
 part proofs/best, proofs/detour
 
 import ./grid {
-  Grid, Reach, Stop, a_stop_can_follow, a_stop_is_beside_only_its_own_crossing, distance,
-  following_needs_no_more_height, is_between, runs_along,
+  Grid, Reach, Stop, StopSet, a_stop_can_follow, a_stop_is_beside_only_its_own_crossing, distance,
+  following_needs_no_more_height, is_between, runs_along, turns_left,
 }
 import ./sweep { Length, Move, Point }
 import ./terrain { Terrain, is_along_an_axis }
@@ -11,6 +11,9 @@ import ./terrain { Terrain, is_along_an_axis }
 // A straight move, and the gantry's Z for the whole of it.
 pub data Leg { move: Move, height: Length }
 
+// The least that a detour could cost if it began with some trail. It counts the length and the turn
+// that are still needed, so the search heads for the end, and seldom visits most of the grid.
+//
 // Legs that each fit in 64 bits can add up to a length that doesn't.
 type Cost { length: i128, legs: Int, highest: Length }
 
@@ -27,6 +30,20 @@ type Trail { stop: Stop, cost: Cost, finished: Frozen<List<Leg>>, leg: Leg }
 
 fn is_cheaper(a: Trail, b: Trail) -> Bool { a.cost.is_below(b.cost) }
 
+// A trail that hasn't left the move's start.
+fn Trail.new(stop: Stop, move: Move, height: Length) -> Trail {
+  Trail {
+    stop,
+    cost: Cost {
+      length: distance(move.from, move.to),
+      legs: 1 + turns_left(move.from, stop.axis, move.to),
+      highest: height,
+    },
+    finished: Frozen.of([]),
+    leg: Leg { move: Move { from: move.from, to: move.from }, height },
+  }
+}
+
 // The current leg is left out until it has gone somewhere.
 fn Trail.legs(self) -> List<Leg> {
   claim result == @legs_so_far()
@@ -40,7 +57,7 @@ fn Trail.legs(self) -> List<Leg> {
 //
 // The cost is counted afresh, so that the compiler sees that it fits without any claim. If a guard
 // needs one, `stet add` rejects each package that uses this one (test/ban.sh).
-fn Trail.step_to(self, stop: Stop, point: Point, terrain: Terrain) -> Trail? {
+fn Trail.step_to(self, stop: Stop, point: Point, end: Point, terrain: Terrain) -> Trail? {
   here = @leg.move.to
   is_turn = stop.axis != @stop.axis
   move = Move { from: if is_turn { here } else { @leg.move.from }, to: point }
@@ -50,8 +67,10 @@ fn Trail.step_to(self, stop: Stop, point: Point, terrain: Terrain) -> Trail? {
   Trail {
     stop,
     cost: Cost {
-      length: finished_length + distance(move.from, move.to),
-      legs: finished.value.size + 1,
+      length: finished_length + distance(move.from, point) + distance(point, end),
+
+      // A turn adds no leg if the last went nowhere, but it mustn't make a trail cheaper.
+      legs: max(@cost.legs, finished.value.size + 1 + turns_left(point, stop.axis, end)),
       highest: max(@cost.highest, height),
     },
     finished,
@@ -60,13 +79,7 @@ fn Trail.step_to(self, stop: Stop, point: Point, terrain: Terrain) -> Trail? {
 }
 
 // Adds the trails that go one step further than this one, to stops that aren't settled.
-fn Trail.branch(
-  self,
-  grid: Grid,
-  terrain: Terrain,
-  settled: Map<Stop, Cost>,
-  edit waiting: Heap<Trail>,
-) {
+fn Trail.branch(self, grid: Grid, terrain: Terrain, settled: StopSet, edit waiting: Heap<Trail>) {
   proved require @is_on(grid, terrain), @came_from_settled(grid, settled)
   proved require is_heap(waiting.items(), is_cheaper)
   claim is_heap(waiting.items(), is_cheaper)
@@ -84,7 +97,7 @@ fn Trail.branch(
 
     if settled.has(stop) { continue }
     spec before = waiting.items()
-    next = @step_to(stop, grid.point(stop), terrain) else {
+    next = @step_to(stop, grid.point(stop), grid.end, terrain) else {
       proof a_refused_step_is_impossible(self, stop, before, grid, terrain)
       continue
     }
@@ -108,41 +121,36 @@ pub fn best_detour(terrain: Terrain, reach: Reach, move: Move) -> List<Leg>? {
 
   grid = Grid.new(terrain, reach, move)
   start = grid.stop_at(move.from)
-  nowhere = Move { from: move.from, to: move.from }
-  height = try terrain.height_for(nowhere)
-  first = Trail {
-    stop: start,
-    cost: Cost { length: 0, legs: 1, highest: height },
-    finished: Frozen.of([]),
-    leg: Leg { move: nowhere, height },
-  }
+  height = try terrain.height_for(Move { from: move.from, to: move.from })
 
-  // A stop is settled once the cheapest trail to it is known.
-  var settled = Map<Stop, Cost>(), waiting = Heap<Trail>()
-  waiting.push(Trail { ..first, stop: start.turned() }, is_cheaper)
-  waiting.push(first, is_cheaper)
+  // A stop is settled once the cheapest trail to it is known. Only the proof needs its cost.
+  var settled = StopSet.new(), waiting = Heap<Trail>()
+  spec var costs = SpecMap<Stop, Cost>()
+  waiting.push(Trail.new(start.turned(), move, height), is_cheaper)
+  waiting.push(Trail.new(start, move, height), is_cheaper)
   loop {
     invariant is_heap(waiting.items(), is_cheaper)
+    invariant every stop: Stop { settled.has(stop) == costs.has(stop) }
     invariant every each in waiting.items() {
       each.is_sound(grid, terrain, reach, move.from) and each.came_from_settled(grid, settled)
     }
 
     // No waiting trail is cheaper than a settled stop, so none has to be settled twice.
-    invariant settles_in_order(settled, waiting.items())
+    invariant settles_in_order(costs, waiting.items())
 
     // Every step from the start or a settled stop has been tried, so any way to the end leaves the
     // settled stops by a waiting trail.
-    invariant has_started(start, height, settled, waiting.items())
-    invariant is_explored(grid, terrain, move.to, settled, waiting.items())
+    invariant has_started(grid, start, height, costs, waiting.items())
+    invariant is_explored(grid, terrain, costs, waiting.items())
 
-    decreases (2 * grid.xs.size * grid.ys.size - settled.size, waiting.size)
+    decreases (2 * grid.xs.size * grid.ys.size - costs.size(), waiting.size)
 
-    spec settled_before = settled
+    spec costs_before = costs
     spec before = waiting.items()
     prove every rival: List<Leg> {
       if is_way_round(terrain, reach, move, rival) { has_one_within(before, score_of(rival)) }
     } by {
-      every_rival_is_matched(grid, terrain, reach, move, start, height, settled, before, rival)
+      every_rival_is_matched(grid, terrain, reach, move, start, height, costs, before, rival)
     }
 
     trail = try waiting.pop(is_cheaper)
@@ -152,9 +160,7 @@ pub fn best_detour(terrain: Terrain, reach: Reach, move: Move) -> List<Leg>? {
     // Saying this of the trails that are left makes the proof much quicker.
     prove every each in rest { each.is_sound(grid, terrain, reach, move.from) }
     if settled.has(trail.stop) {
-      proof skipping_loses_nothing(
-        trail, settled, before, rest, grid, terrain, move.to, start, height,
-      )
+      proof skipping_loses_nothing(trail, costs, before, rest, grid, terrain, start, height)
       continue
     }
 
@@ -163,19 +169,19 @@ pub fn best_detour(terrain: Terrain, reach: Reach, move: Move) -> List<Leg>? {
       return trail.legs()
     }
 
-    settled[trail.stop] = trail.cost
-    proof stops_are_few(grid, settled.keys())
+    settled.add(trail.stop)
+    spec costs = costs.with_entry(trail.stop, trail.cost)
+    proof stops_are_few(grid, costs.keys())
     trail.branch(grid, terrain, settled, edit waiting)
     proof settling_loses_nothing(
       trail,
-      settled_before,
-      settled,
+      costs_before,
+      costs,
       before,
       rest,
       waiting.items(),
       grid,
       terrain,
-      move.to,
       start,
       height,
     )

@@ -4,6 +4,7 @@
 
 part proofs/grid
 
+import bitset { BitSet }
 import ./sweep { Coordinate, Move, Point }
 import ./terrain { Interval, Terrain, Zone }
 
@@ -20,6 +21,11 @@ pub fn distance(a: Point, b: Point) -> Int { (a.x - b.x).abs() + (a.y - b.y).abs
 
 pub type Axis = x | y
 
+// The gantry has to turn at least once more, unless it's already running on the end's own line.
+pub fn turns_left(point: Point, axis: Axis, end: Point) -> Int {
+  Int(if axis == :x { point.y != end.y } else { point.x != end.x })
+}
+
 // A crossing of two lines, and the axis that the gantry is running along there. `along` counts
 // the crossings in that direction, and `across` says which line it's running on.
 pub data Stop { axis: Axis, along: Size, across: Size }
@@ -29,14 +35,30 @@ pub fn Stop.turned(self) -> Stop {
   Stop { axis: if @axis == :x { :y } else { :x }, along: @across, across: @along }
 }
 
-// The lines' coordinates, in rising order.
-pub data Grid { xs: List<Coordinate>, ys: List<Coordinate> }
+// A bit for each stop, line by line. A Set of every stop wouldn't fit in the processor's cache.
+pub type StopSet { lines: Map<(Axis, Size), BitSet> }
+
+pub fn StopSet.new() -> StopSet { StopSet { lines: Map() } }
+
+pub fn StopSet.has(self, stop: Stop) -> Bool {
+  @lines.get((stop.axis, stop.across)) is some(line) and line.has(stop.along)
+}
+
+pub fn StopSet.add(edit self, stop: Stop) {
+  claim every other: Stop { @has(other) == (other == stop or (old self).has(other)) }
+
+  @lines.get_or_insert((stop.axis, stop.across), BitSet.new()).add(stop.along)
+}
+
+// The lines' coordinates, in rising order, and the point that the move is heading for.
+pub data Grid { xs: List<Coordinate>, ys: List<Coordinate>, end: Point }
 
 pub fn Grid.new(terrain: Terrain, reach: Reach, move: Move) -> Grid {
   proved require reach.has(move.from), reach.has(move.to)
   claim result.fits(terrain, reach)
     and result.has_crossing(move.from)
     and result.has_crossing(move.to)
+    and result.end == move.to
 
   Grid {
     xs: lines_beside(
@@ -53,6 +75,7 @@ pub fn Grid.new(terrain: Terrain, reach: Reach, move: Move) -> Grid {
       reach.min_y,
       reach.max_y,
     ),
+    end: move.to,
   }
 }
 

@@ -13,7 +13,8 @@ const reach = Reach { min_x: 0, max_x: 100, min_y: 0, max_y: 100 }
 const move = Move { from: Point { x: 90, y: 5 }, to: Point { x: 10, y: 5 } }
 
 test "a grid has one line for each end and beside each zone, as far as the reach goes" {
-  expect Grid.new(two_zones, reach, move) == Grid { xs: [10, 29, 41, 90], ys: [5, 19, 51, 100] }
+  expect Grid.new(two_zones, reach, move)
+    == Grid { xs: [10, 29, 41, 90], ys: [5, 19, 51, 100], end: move.to }
 }
 
 test "a step turns on the spot or goes to the next crossing, and stays on the grid" {
@@ -28,4 +29,15 @@ test "a reach includes its edges" {
   expect reach.has(Point { x: each(0, 100), y: each(0, 100) })
   outside = each(-1, 101)
   expect not reach.has(Point { x: outside, y: 0 }) and not reach.has(Point { x: 0, y: outside })
+}
+
+test "a set has just the stops that were added" (added: List<(Axis, u8, u8)>) {
+  stops = added.map(((axis, along, across)) => Stop { axis, along, across })
+  var set = StopSet.new()
+  for stop in stops { set.add(stop) }
+  for stop in stops {
+    for other in [stop, stop.turned(), Stop { ..stop, along: stop.along + 1 }] {
+      expect set.has(other) == stops.has(other)
+    }
+  }
 }

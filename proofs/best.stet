@@ -4,12 +4,17 @@ part of detour
 
 spec fn Cost.score(self) -> Score { Score { length: @length, legs: @legs, highest: @highest } }
 
-// The score after one more step, at this height.
+// The score after one more step, at this height. Like a cost, it counts what's still needed.
 spec fn Score.after(self, stop: Stop, next: Stop, height: Int, grid: Grid) -> Score {
   if not grid.are_neighbors(stop, next) { return self }
+  here = grid.point(stop)
+  there = grid.point(next)
   Score {
-    length: @length + distance(grid.point(stop), grid.point(next)),
-    legs: @legs + Int(next.axis != stop.axis),
+    length: @length + distance(here, there) + distance(there, grid.end) - distance(here, grid.end),
+    legs: @legs
+      + Int(next.axis != stop.axis)
+      + turns_left(there, next.axis, grid.end)
+      - turns_left(here, stop.axis, grid.end),
     highest: max(@highest, height),
   }
 }
@@ -20,7 +25,7 @@ spec fn can_step(stop: Stop, next: Stop, height: Int, grid: Grid, terrain: Terra
     and terrain.clears(Move { from: grid.point(stop), to: grid.point(next) }, height)
 }
 
-spec fn is_settled(stop: Stop, score: Score, settled: Map<Stop, Cost>) -> Bool {
+spec fn is_settled(stop: Stop, score: Score, settled: SpecMap<Stop, Cost>) -> Bool {
   settled.get(stop) is some(cost) and cost.score().is_at_most(score)
 }
 
@@ -29,7 +34,7 @@ spec fn is_awaited(stop: Stop, score: Score, waiting: [Trail]) -> Bool {
 }
 
 // Whether the search has a way to the stop that's no worse than this.
-spec fn is_found(stop: Stop, score: Score, settled: Map<Stop, Cost>, waiting: [Trail]) -> Bool {
+spec fn is_found(stop: Stop, score: Score, settled: SpecMap<Stop, Cost>, waiting: [Trail]) -> Bool {
   is_settled(stop, score, settled) or is_awaited(stop, score, waiting)
 }
 
@@ -37,12 +42,11 @@ spec fn is_found(stop: Stop, score: Score, settled: Map<Stop, Cost>, waiting: [T
 spec fn is_explored(
   grid: Grid,
   terrain: Terrain,
-  end: Point,
-  settled: Map<Stop, Cost>,
+  settled: SpecMap<Stop, Cost>,
   waiting: [Trail],
 ) -> Bool {
   every stop, cost in settled {
-    grid.has(stop) and grid.point(stop) != end and every next: Stop {
+    grid.has(stop) and grid.point(stop) != grid.end and every next: Stop {
       every height: Int {
         if can_step(stop, next, height, grid, terrain) {
           is_found(next, cost.score().after(stop, next, height, grid), settled, waiting)
@@ -61,8 +65,7 @@ proof fn a_rival_is_matched(
   grid: Grid,
   terrain: Terrain,
   reach: Reach,
-  end: Point,
-  settled: Map<Stop, Cost>,
+  settled: SpecMap<Stop, Cost>,
   waiting: [Trail],
   stop: Stop,
   score: Score,
@@ -70,24 +73,30 @@ proof fn a_rival_is_matched(
   rest: [Leg],
 ) {
   require grid.fits(terrain, reach),
-    grid.has_crossing(end),
-    is_explored(grid, terrain, end, settled, waiting)
+    grid.has_crossing(grid.end),
+    is_explored(grid, terrain, settled, waiting)
   require grid.is_beside(stop, leg.from), is_found(stop, score, settled, waiting)
   require runs_along(leg, stop.axis), reach.has(leg.from), reach.has(leg.to)
   require terrain.clears(leg, score.highest), score.highest <= terrain.ceiling
-  require is_way_round(terrain, reach, Move { from: leg.to, to: end }, rest)
+  require is_way_round(terrain, reach, Move { from: leg.to, to: grid.end }, rest)
   require every later in rest { later.height <= score.highest }
   decreases (rest.size, distance(leg.from, leg.to))
   claim has_one_within(waiting, Score {
     length: score.length
+      - distance(grid.point(stop), grid.end)
       + distance(grid.point(stop), leg.from)
       + distance(leg.from, leg.to)
       + total_length(rest),
-    legs: score.legs + rest.size,
+    legs: score.legs - turns_left(grid.point(stop), stop.axis, grid.end) + rest.size,
     highest: score.highest,
   })
 
-  if not is_settled(stop, score, settled) { return }
+  // What the score counts as still needed is no more than the rival takes.
+  if not is_settled(stop, score, settled) {
+    no_way_is_shorter(rest, Move { from: leg.to, to: grid.end })
+    return
+  }
+
   if not grid.is_beside(stop, leg.to) {
     a_stop_can_follow(grid, terrain, reach, stop, leg)
     (next, point) = grid.first_crossing(stop, leg)
@@ -105,7 +114,6 @@ proof fn a_rival_is_matched(
       grid,
       terrain,
       reach,
-      end,
       settled,
       waiting,
       next,
@@ -117,48 +125,61 @@ proof fn a_rival_is_matched(
   }
 
   // The end is never settled, so the rival has further to go.
-  a_stop_is_beside_only_its_own_crossing(grid, terrain, reach, stop, end)
+  a_stop_is_beside_only_its_own_crossing(grid, terrain, reach, stop, grid.end)
   following = rest[0].move
   if runs_along(following, stop.axis) {
-    a_rival_is_matched(
-      grid,
-      terrain,
-      reach,
-      end,
-      settled,
-      waiting,
-      stop,
-      score,
-      following,
-      rest[1..],
-    )
+    a_rival_is_matched(grid, terrain, reach, settled, waiting, stop, score, following, rest[1..])
     return
   }
 
   next = stop.turned()
-  a_step_is_found(grid, terrain, end, settled, waiting, stop, next, score)
+  a_step_is_found(grid, terrain, settled, waiting, stop, next, score)
   after = score.after(stop, next, score.highest, grid)
-  a_rival_is_matched(grid, terrain, reach, end, settled, waiting, next, after, following, rest[1..])
+  a_rival_is_matched(grid, terrain, reach, settled, waiting, next, after, following, rest[1..])
+}
+
+proof fn no_way_is_shorter(legs: [Leg], move: Move) {
+  require joins_up(legs, move)
+  claim distance(move.from, move.to) <= total_length(legs)
+
+  if legs.first() is some(leg) {
+    no_way_is_shorter(legs[1..], Move { ..move, from: leg.move.to })
+  }
 }
 
 proof fn a_step_is_found(
   grid: Grid,
   terrain: Terrain,
-  end: Point,
-  settled: Map<Stop, Cost>,
+  settled: SpecMap<Stop, Cost>,
   waiting: [Trail],
   stop: Stop,
   next: Stop,
   score: Score,
 ) {
-  require is_explored(grid, terrain, end, settled, waiting), is_settled(stop, score, settled)
+  require is_explored(grid, terrain, settled, waiting), is_settled(stop, score, settled)
   require can_step(stop, next, score.highest, grid, terrain)
   claim is_found(next, score.after(stop, next, score.highest, grid), settled, waiting)
 }
 
-spec fn has_started(start: Stop, height: Int, settled: Map<Stop, Cost>, waiting: [Trail]) -> Bool {
-  score = Score { length: 0, legs: 1, highest: height }
-  is_found(start, score, settled, waiting) and is_found(start.turned(), score, settled, waiting)
+spec fn first_score(grid: Grid, stop: Stop, height: Int) -> Score {
+  if not grid.has(stop) { return Score { length: 0, legs: 0, highest: 0 } }
+  point = grid.point(stop)
+  Score {
+    length: distance(point, grid.end),
+    legs: 1 + turns_left(point, stop.axis, grid.end),
+    highest: height,
+  }
+}
+
+spec fn has_started(
+  grid: Grid,
+  start: Stop,
+  height: Int,
+  settled: SpecMap<Stop, Cost>,
+  waiting: [Trail],
+) -> Bool {
+  is_found(start, first_score(grid, start, height), settled, waiting)
+    and is_found(start.turned(), first_score(grid, start.turned(), height), settled, waiting)
 }
 
 // So the cheapest waiting trail is no worse than any rival, and if none waits, there's no rival.
@@ -169,22 +190,22 @@ proof fn every_rival_is_matched(
   move: Move,
   start: Stop,
   height: Int,
-  settled: Map<Stop, Cost>,
+  settled: SpecMap<Stop, Cost>,
   waiting: [Trail],
   rival: [Leg],
 ) {
   require grid.fits(terrain, reach), grid.has_crossing(move.from), grid.has_crossing(move.to)
-  require grid.has(start), grid.point(start) == move.from, move.from != move.to
+  require grid.has(start), grid.point(start) == move.from, grid.end == move.to, move.from != move.to
   require terrain.is_right_height(Move { ..move, to: move.from }, height)
-  require has_started(start, height, settled, waiting),
-    is_explored(grid, terrain, move.to, settled, waiting)
+  require has_started(grid, start, height, settled, waiting),
+    is_explored(grid, terrain, settled, waiting)
   require is_way_round(terrain, reach, move, rival)
   claim has_one_within(waiting, score_of(rival))
 
   leg = rival[0].move
   stop = if runs_along(leg, start.axis) { start } else { start.turned() }
-  score = Score { length: 0, legs: 1, highest: highest_of(rival) }
-  a_rival_is_matched(grid, terrain, reach, move.to, settled, waiting, stop, score, leg, rival[1..])
+  score = first_score(grid, stop, highest_of(rival))
+  a_rival_is_matched(grid, terrain, reach, settled, waiting, stop, score, leg, rival[1..])
 }
 
 spec fn Trail.adds_only_its_steps(
@@ -240,7 +261,7 @@ proof fn a_step_is_tried(
   }
 }
 
-spec fn settles_in_order(settled: Map<Stop, Cost>, waiting: [Trail]) -> Bool {
+spec fn settles_in_order(settled: SpecMap<Stop, Cost>, waiting: [Trail]) -> Bool {
   every _, cost in settled {
     every trail in waiting { not trail.cost.is_below(cost) }
   }
@@ -257,34 +278,32 @@ spec fn is_cheapest_of(trail: Trail, before: [Trail], rest: [Trail]) -> Bool {
 
 proof fn skipping_loses_nothing(
   trail: Trail,
-  settled: Map<Stop, Cost>,
+  settled: SpecMap<Stop, Cost>,
   before: [Trail],
   rest: [Trail],
   grid: Grid,
   terrain: Terrain,
-  end: Point,
   start: Stop,
   height: Int,
 ) {
   require is_cheapest_of(trail, before, rest),
     settled.has(trail.stop),
     settles_in_order(settled, before)
-  require has_started(start, height, settled, before),
-    is_explored(grid, terrain, end, settled, before)
+  require has_started(grid, start, height, settled, before),
+    is_explored(grid, terrain, settled, before)
   claim settles_in_order(settled, rest)
-  claim has_started(start, height, settled, rest), is_explored(grid, terrain, end, settled, rest)
+  claim has_started(grid, start, height, settled, rest), is_explored(grid, terrain, settled, rest)
 }
 
 proof fn settling_loses_nothing(
   trail: Trail,
-  settled_before: Map<Stop, Cost>,
-  settled: Map<Stop, Cost>,
+  settled_before: SpecMap<Stop, Cost>,
+  settled: SpecMap<Stop, Cost>,
   before: [Trail],
   rest: [Trail],
   after: [Trail],
   grid: Grid,
   terrain: Terrain,
-  end: Point,
   start: Stop,
   height: Int,
 ) {
@@ -293,16 +312,18 @@ proof fn settling_loses_nothing(
     settled.has(stop) or trail.has_tried(stop, after, grid, terrain)
   }
 
-  require grid.has(trail.stop), grid.point(trail.stop) != end, not settled_before.has(trail.stop)
+  require grid.has(trail.stop),
+    grid.point(trail.stop) != grid.end,
+    not settled_before.has(trail.stop)
   require every stop: Stop {
     settled.get(stop) == if stop == trail.stop { trail.cost } else { settled_before.get(stop) }
   }
 
   require settles_in_order(settled_before, before)
-  require has_started(start, height, settled_before, before),
-    is_explored(grid, terrain, end, settled_before, before)
+  require has_started(grid, start, height, settled_before, before),
+    is_explored(grid, terrain, settled_before, before)
   claim settles_in_order(settled, after)
-  claim has_started(start, height, settled, after), is_explored(grid, terrain, end, settled, after)
+  claim has_started(grid, start, height, settled, after), is_explored(grid, terrain, settled, after)
 
   prove every stop: Stop {
     every score: Score {

@@ -8,13 +8,16 @@ spec fn Trail.is_on(self, grid: Grid, terrain: Terrain) -> Bool {
     and runs_along(@leg.move, @stop.axis)
     and terrain.is_right_height(@leg.move, @leg.height)
     and @leg.height <= @cost.highest
-    and @cost.length == total_length(@finished.value) + distance(@leg.move.from, @leg.move.to)
-    and @cost.legs == @finished.value.size + 1
+    and @cost.length
+      == total_length(@finished.value)
+        + distance(@leg.move.from, @leg.move.to)
+        + distance(@leg.move.to, grid.end)
+    and @cost.legs >= @finished.value.size + 1 + turns_left(@leg.move.to, @stop.axis, grid.end)
 }
 
 // Whether the stop behind the trail is settled. It can't double back then, so each step adds
 // length.
-spec fn Trail.came_from_settled(self, grid: Grid, settled: Map<Stop, Cost>) -> Bool {
+spec fn Trail.came_from_settled(self, grid: Grid, settled: StopSet) -> Bool {
   every next: Stop {
     if grid.are_neighbors(@stop, next) and next.axis == @stop.axis and not settled.has(next) {
       is_between(@leg.move.to, Move { from: @leg.move.from, to: grid.point(next) })
@@ -36,11 +39,12 @@ spec fn Trail.leads_to(self, next: Trail, grid: Grid, terrain: Terrain) -> Bool 
   here = @leg.move.to
   point = grid.point(next.stop)
   is_turn = next.stop.axis != @stop.axis
+  after = @cost.score().after(@stop, next.stop, next.leg.height, grid)
   next.leg.move == Move { from: if is_turn { here } else { @leg.move.from }, to: point }
     and next.is_on(grid, terrain)
-    and next.cost.length == @cost.length + distance(here, point)
-    and @cost.legs <= next.cost.legs <= @cost.legs + Int(is_turn)
-    and next.cost.highest == max(@cost.highest, next.leg.height)
+    and next.cost.length == after.length
+    and @cost.legs <= next.cost.legs <= after.legs
+    and next.cost.highest == after.highest
     and next.finished.value == if is_turn { @legs_so_far() } else { @finished.value }
 }
 
@@ -53,7 +57,7 @@ proof fn legs_are_a_detour(trail: Trail, grid: Grid, terrain: Terrain, reach: Re
 
   spec legs = trail.legs_so_far()
   claim is_detour(terrain, reach, Move { from: start, to: trail.leg.move.to }, legs)
-  claim total_length(legs) == trail.cost.length and legs.size <= trail.cost.legs
+  claim total_length(legs) <= trail.cost.length and legs.size <= trail.cost.legs
   claim every leg in legs { leg.height <= trail.cost.highest }
 }
 
@@ -64,7 +68,7 @@ proof fn a_step_is_sound(
   terrain: Terrain,
   reach: Reach,
   start: Point,
-  settled: Map<Stop, Cost>,
+  settled: StopSet,
 ) {
   require grid.fits(terrain, reach), trail.is_sound(grid, terrain, reach, start)
   require trail.leads_to(next, grid, terrain), settled.has(trail.stop)
