@@ -147,6 +147,3 @@ expect_margin 'integrator.prepare(edit deck)' 1000 'import vendor/integrator'
 set_limit 'nobody may use lab/travelheight.Deck.shrink_margin'
 expect_rejection 'integrator.prepare(edit deck)' 'shrink_margin, which nobody may use' \
   'import vendor/integrator'
-
-cd "$package"
-sh test/ban/integrator.sh lab

@@ -4,5 +4,5 @@ set -e
 
 work=$(mktemp -d)
 trap 'rm -rf "$work"' EXIT
-stet build test/measured/routes.stet -o "$work/routes"
+stet build bench/measured_routes.stet -o "$work/routes"
 "$work/routes"

@@ -89,6 +89,13 @@ expect_shrinking() {
   expect_outcome "$1/by_file" "$2"
 }
 
+# Takes the package that the lab calls, and then a condition.
+expect_banned_if() {
+  called=$1
+  shift
+  if "$@"; then expect_shrinking "$called" banned; else expect_shrinking "$called" 195000; fi
+}
+
 # Takes the package that the lab calls, and the rights that it has.
 expect_ban_to_hold() {
   # What shrinks a margin without the ban doesn't build with it, and the rest still does.
@@ -96,11 +103,16 @@ expect_ban_to_hold() {
   forbid_shrinking
   expect_shrinking "$1" banned
 
-  # Each ban alone stops and misses just what README.md says.
-  set_limits '  nobody may use lab/travelheight.Deck.shrink_margin'
-  if [ "$scope" = lab ]; then expect_shrinking "$1" banned; else expect_shrinking "$1" 195000; fi
-  set_limits '  nobody may use other opt-outs'
-  if [ "$2" = granted ]; then expect_shrinking "$1" banned; else expect_shrinking "$1" 195000; fi
+  # Short of that rule, the bans stop and miss just what README.md says.
+  by_name='  nobody may use lab/travelheight.Deck.shrink_margin'
+  on_opt_outs='  nobody may use other opt-outs'
+  set_limits "$by_name"
+  expect_banned_if "$1" [ "$scope" = lab ]
+  set_limits "$on_opt_outs"
+  expect_banned_if "$1" [ "$2" = granted ]
+  set_limits "$by_name
+$on_opt_outs"
+  expect_banned_if "$1" [ "$scope" = lab -o "$2" = granted ]
 }
 
 start_project methods
