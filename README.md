@@ -181,6 +181,9 @@ Put a `Tool` in a record of your own. Write it with `json.encode`, and **read it
 `json.decode_strict`:**
 
 ```stet
+import json { Json }
+import lab/travelheight { Tool }
+
 data Setup is Json { tool: Tool }
 
 fn read_tool(file: Str) -> Tool { json.decode_strict<Setup>(file).tool }
@@ -256,7 +259,8 @@ someone else's package. So if you added it as `lab/travelheight`, and an integra
 
 Then a program that shrinks a margin doesn't build, whoever makes the call, and whatever you've
 granted or trusted. Look for a new scope whenever you add or upgrade a package. This package can't do
-that for you, since Stet treats each scope's copy as a different package.
+that for you, since Stet treats each scope's copy as a different package. Nor can you ban a scope in
+advance, since Stet refuses a name that isn't listed.
 
 No single line is enough:
 
