@@ -357,10 +357,10 @@ the text.
   each ban misses alone (test/ban/integrator.sh).
 - That a deck's file has the fields shown above, that it's refused if any is missing, null, repeated,
   unknown, of the wrong kind or out of range, which error each fault gets, and that a limit in an
-  error is the real one (tests/saving.tests).
+  error is the real one (tests/deck_files.tests).
 - That a JSON file is refused if any value of a tool, a load, an item, a footprint, a point, a move
   or a reach is missing, misspelled, misplaced or null, that only `"empty"` is read as an empty tool,
-  and that `json.decode_strict` refuses a stray load anywhere in a tool's file (tests/files.tests).
+  and that `json.decode_strict` refuses a stray load anywhere in a tool's file (tests/tool_files.tests).
 - That the margin is 5 mm if it's left out, and that lengths reach 10^18 µm.
 - The wording of messages.
 

@@ -1,29 +1,7 @@
 // Routes moves among 100 plates in rows, as a lab would give them after measuring each one.
 import random
-import travelheight { Deck, Footprint, Labware, Load, Move, Point, Reach, Routing, Tool }
-
-const reach = Reach { min_x: 0, max_x: 1_500_000, min_y: 0, max_y: 1_100_000 }
-
-// README.md's tool and tips.
-const tool = Tool {
-  length: 100_000,
-  footprint: Footprint.centered(20_000, 80_000),
-  load: :carrying(Load { overhang: 50_000, footprint: Footprint.centered(6_000, 69_000) }),
-}
-
-// The plate is this far out of line on both axes.
-fn plate(n: Size, offset: Int, is_tall: Bool) -> Labware {
-  Labware {
-    name: "plate {n}",
-    footprint: Footprint {
-      x: 150_000 * (n % 10) + offset,
-      y: 110_000 * (n / 10) + offset,
-      width: 127_760,
-      depth: 85_480,
-    },
-    height: if is_tall { 98_000 } else { 14_350 },
-  }
-}
+import travelheight { Deck, Footprint, Labware, Move, Point, Routing }
+import ../tests/samples { hundred_plates, loaded_tool, reach_of_plates }
 
 fn stop_over(n: Size) -> Point {
   Point { x: 150_000 * (n % 10) + 64_000, y: 110_000 * (n / 10) + 43_000 }
@@ -47,7 +25,7 @@ fn count_with(routings: [Routing], leg_count: Size) -> Int {
 fn route_within(limit: Duration, name: Str, labware: [Labware], moves: [Move]) -> List<Routing>? {
   deck = Deck.new(200_000, labware)
   started = Clock.monotonic()
-  routings = deck.route(tool, reach, moves)
+  routings = deck.route(loaded_tool, reach_of_plates, moves)
   took = Clock.monotonic() - started
   Console.print("{name}: {moves.size} moves took {took}, and are allowed {limit}")
   if took < limit { routings } else { none }
@@ -55,7 +33,7 @@ fn route_within(limit: Duration, name: Str, labware: [Labware], moves: [Move]) -
 
 // Takes how far each plate is out of line beyond the last, and how many moves take 1, 2 and 3 legs.
 fn routes_every_move_in_time(name: Str, drift: Int, counts: [Int]) -> Bool {
-  labware = List.filled_by(100, n => plate(n, drift * n, is_tall: n == 55))
+  labware = hundred_plates(drift, too_tall: [55])
   routings = route_within(20s, name, labware, every_move(labware)) else return false
   found = [1, 2, 3].map(legs => count_with(routings, legs))
   Console.print("{name}: {found} had one, two and three legs")
@@ -81,10 +59,10 @@ fn measured(item: Labware, edit rng: random.Rng) -> Labware {
 // scripts that run beside this one, but is far too little to search the whole grid.
 fn routes_drawn_deck_in_time(seed: u64) -> Bool {
   var rng = random.new(seed)
-  tall = List.filled_by(1 + rng.below(5), _ => rng.below(100))
-  labware = List.filled_by(100, n => measured(plate(n, 0, is_tall: tall.has(n)), edit rng))
+  too_tall = List.filled_by(1 + rng.below(5), _ => rng.below(100))
+  labware = hundred_plates(drift: 0, too_tall).map(plate => measured(plate, edit rng))
   deck = Deck.new(200_000, labware)
-  var moves = every_move(labware).filter(move => deck.plan_move(tool, move) is :refused(_))
+  var moves = every_move(labware).filter(move => deck.plan_move(loaded_tool, move) is :refused(_))
   rng.shuffle(edit moves)
   moves.truncate(100)
   routings = route_within(moves.size * 40ms, "drawn deck {seed}", labware, moves) else return false

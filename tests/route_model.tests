@@ -1,6 +1,6 @@
-// Compares routes with a slow model that's written from the ticket. Every edge in this world is at
-// a multiple of 5 mm, so the model tries each leg between those, and a micrometre to either side
-// of them. It asks `plan_move` about each, with a tool that really is wider.
+// Compares routes with a slow model of README.md's rules for them. Every edge in this world is at a
+// multiple of 5 mm, so the model tries each leg between those, and a micrometre to either side of
+// them. It asks `plan_move` about each, with a tool that really is wider.
 import random
 import travelheight {
   Deck, Footprint, Labware, Leg, Load, Move, MoveEnd, Point, Reach, Routing, Tool,

@@ -3,6 +3,7 @@ import travelheight {
   Coordinate, Deck, Footprint, Labware, Leg, Length, Load, Move, Point, Reach, Refusal,
   RouteRefusal, Routing, Tool,
 }
+import ./samples { hundred_plates, loaded_tool, reach_of_plates }
 
 fn at(x: Coordinate, y: Coordinate) -> Point { Point { x, y } }
 
@@ -187,16 +188,8 @@ test "each refusal says where the trouble is" {
 }
 
 test "a detour among plates that are slightly out of line passes just beside the tall one" {
-  plates = List.filled_by(100, n => {
-    corner = at(150_000 * (n % 10) + 5 * n, 110_000 * (n / 10) + 5 * n)
-    height = if n == 55 { 98_000 } else { 14_350 }
-    item("plate {n}", corner, at(corner.x + 127_760, corner.y + 85_480), height)
-  })
-
-  tips = Load { overhang: 50_000, footprint: Footprint.centered(6_000, 69_000) }
-  loaded = Tool { ..tool, footprint: Footprint.centered(20_000, 80_000), load: :carrying(tips) }
-  whole_deck = Reach { min_x: 0, max_x: 1_500_000, min_y: 0, max_y: 1_100_000 }
+  deck = Deck.new(200_000, hundred_plates(drift: 5, too_tall: [55]))
   move = Move { from: at(664_000, 593_000), to: at(964_000, 593_000) }
-  expect Deck.new(200_000, plates).route_move(loaded, whole_deck, move)
+  expect deck.route_move(loaded_tool, reach_of_plates, move)
     == by_way_of(move, [at(664_000, 505_274), at(964_000, 505_274)], [169_350; 3])
 }

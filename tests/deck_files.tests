@@ -1,17 +1,11 @@
 // Saves decks and reads them back, as a lab would.
 import json
 import travelheight {
-  Deck, Footprint, Labware, Leg, Length, Load, Margin, Move, Point, Reach, Refusal, ShrinkError,
-  Tool, Verdict,
+  Deck, Footprint, Labware, Leg, Length, Margin, Move, Point, Reach, Refusal, ShrinkError, Verdict,
 }
+import ./samples { block, loaded_tool, over_block }
 
-// README.md's first example, and the ticket's file for it.
-const block = Labware {
-  name: "block",
-  footprint: Footprint { x: 150_000, y: 0, width: 127_760, depth: 85_480 },
-  height: 44_000,
-}
-
+// The block as README.md shows it in a deck's file.
 const block_json = `{"name": "block", `
   + `"footprint": {"x": 150000, "y": 0, "width": 127760, "depth": 85480}, `
   + `"height": 44000, "margin": 5000}`
@@ -28,7 +22,7 @@ fn block_with_margin(margin: Int) -> Text {
 
 fn unspaced(text: Str) -> Text { text.words().list().join("") }
 
-test "a deck is saved as the ticket's file, apart from spacing" {
+test "a deck is saved as README.md shows, apart from spacing" {
   expect unspaced(Deck.new(200_000, [block]).to_json()) == unspaced(file)
   expect unspaced(Deck.new(200_000, []).to_json()) == unspaced(file_of([]))
 }
@@ -56,15 +50,7 @@ test "the text doesn't depend on how a deck came by its margins" {
   expect one.to_json() == other.to_json()
 }
 
-const tool = Tool {
-  length: 100_000,
-  footprint: Footprint.centered(20_000, 80_000),
-  load: :carrying(Load { overhang: 50_000, footprint: Footprint.centered(6_000, 69_000) }),
-}
-
-const across = Move { from: Point { x: 0, y: 43_000 }, to: Point { x: 400_000, y: 43_000 } }
-
-fn verdict_from(text: Str) -> Verdict { Deck.from_json(text).plan_move(tool, across) }
+fn verdict_from(text: Str) -> Verdict { Deck.from_json(text).plan_move(loaded_tool, over_block) }
 
 fn refused(needed: Int, obstacle: Str) -> Verdict {
   :refused(Refusal { needed, ceiling: 200_000, obstacle })
@@ -98,10 +84,10 @@ test "a deck that's read routes round what's too tall" {
   reach = Reach { min_x: 0, max_x: 400_000, min_y: 0, max_y: 300_000 }
   first = Point { x: 0, y: 130_481 }
   second = Point { x: 400_000, y: 130_481 }
-  expect deck.route_move(tool, reach, across) == :route([
-    Leg { move: Move { ..across, to: first }, height: 155_000 },
+  expect deck.route_move(loaded_tool, reach, over_block) == :route([
+    Leg { move: Move { ..over_block, to: first }, height: 155_000 },
     Leg { move: Move { from: first, to: second }, height: 155_000 },
-    Leg { move: Move { ..across, from: second }, height: 155_000 },
+    Leg { move: Move { ..over_block, from: second }, height: 155_000 },
   ])
 }
 
@@ -233,7 +219,7 @@ test "a shrunk deck reads back for a caller that hands over the marked function"
   deck.shrink_margin("block", margin)
   read = Deck.from_json_shrinking(deck.to_json(), Deck.shrink_margin)
   expect read.margin_for("block") == margin and read.margin_for("lid") == 5_000
-  expect read.plan_move(tool, across) == :travel_at(height)
+  expect read.plan_move(loaded_tool, over_block) == :travel_at(height)
   expect read.to_json() == deck.to_json()
 }
 
@@ -259,7 +245,7 @@ test "a file is refused if the caller's own function fails, or sets another marg
 test "a deck that's read can be shrunk like any other" {
   var deck = Deck.from_json(file)
   deck.shrink_margin("block", 1_000)
-  expect deck.plan_move(tool, across) == :travel_at(195_000)
+  expect deck.plan_move(loaded_tool, over_block) == :travel_at(195_000)
 }
 
 data Item { labware: Labware, above_floor: u16? }
@@ -326,8 +312,8 @@ test "a deck that's read gives the plans and routes of the one that was saved" (
   read = Deck.from_json_shrinking(deck.to_json(), Deck.shrink_margin)
   moves = ends.map(((from, to)) => Move { from: from.point(), to: to.point() })
   reach = Reach { min_x: 0, max_x: 2_500_000, min_y: 0, max_y: 2_500_000 }
-  expect read.plan(tool, moves) == deck.plan(tool, moves)
-  expect read.route(tool, reach, moves) == deck.route(tool, reach, moves)
+  expect read.plan(loaded_tool, moves) == deck.plan(loaded_tool, moves)
+  expect read.route(loaded_tool, reach, moves) == deck.route(loaded_tool, reach, moves)
 }
 
 // Each number in the file, by the text that gives it and its path.

@@ -1,30 +1,12 @@
-// A lab keeps what it gives the planner in JSON, inside records of its own.
+// Saves tools and reads them back, as a lab would, in JSON records of its own. The same goes for
+// whatever else it gives the planner, apart from a whole deck.
 import json { Json }
-import travelheight { Deck, Footprint, Labware, Load, Move, Point, Reach, Tool, Verdict }
+import travelheight { Deck, Labware, Move, Reach, Tool }
+import ./samples { block, loaded_tool, over_block }
 
 data Setup is Json { tool: Tool }
 
-// README.md's example.
-const block = Labware {
-  name: "block",
-  footprint: Footprint { x: 150_000, y: 0, width: 127_760, depth: 85_480 },
-  height: 44_000,
-}
-
-const tips = Load { overhang: 50_000, footprint: Footprint.centered(6_000, 69_000) }
-
-const loaded = Tool {
-  length: 100_000,
-  footprint: Footprint.centered(20_000, 80_000),
-  load: :carrying(tips),
-}
-
-const empty = Tool { ..loaded, load: :empty }
-
-fn over_block(tool: Tool) -> Verdict {
-  move = Move { from: Point { x: 0, y: 43_000 }, to: Point { x: 400_000, y: 43_000 } }
-  Deck.new(200_000, [block]).plan_move(tool, move)
-}
+const empty_tool = Tool { ..loaded_tool, load: :empty }
 
 // A tool's file, with these members after its length and footprint.
 fn file_with(rest: Str) -> Text {
@@ -42,22 +24,26 @@ fn expect_refusal(file: Str, naming: Str) {
 }
 
 test "a saved tool reads back, and gets its height" {
-  (tool, height) = each((loaded, 199_000), (empty, 149_000))
+  (tool, height) = each((loaded_tool, 199_000), (empty_tool, 149_000))
   read = read_tool(json.encode(Setup { tool }))
   expect json.decode<Setup>(json.encode(Setup { tool })).tool == read
   expect read == tool
-  expect over_block(read) == :travel_at(height)
+  expect Deck.new(200_000, [block]).plan_move(read, over_block) == :travel_at(height)
 }
 
 const tips_json = `{"overhang":50000,"footprint":{"x":-3000,"y":-34500,"width":6000,"depth":69000}}`
 
 test "a tool is written as README.md shows" {
-  expect json.encode(Setup { tool: empty }) == file_with(`,"load":"empty"`)
-  expect json.encode(Setup { tool: loaded }) == file_with(`,"load":{"carrying":` + tips_json + "}")
+  expect json.encode(Setup { tool: empty_tool }) == file_with(`,"load":"empty"`)
+  expect json.encode(Setup { tool: loaded_tool })
+    == file_with(`,"load":{"carrying":` + tips_json + "}")
 }
 
 test "a tool whose load has a misspelled name is refused" {
-  expect_refusal(json.encode(Setup { tool: loaded }).replace(`"load"`, `"Load"`), naming: "load")
+  expect_refusal(
+    json.encode(Setup { tool: loaded_tool }).replace(`"load"`, `"Load"`),
+    naming: "load",
+  )
 }
 
 test "a tool whose load is left out, null or an empty object is refused" {
@@ -84,7 +70,7 @@ test "a tool that was saved before it had to say is refused, whether empty or lo
 }
 
 test "a tool whose load is beside it, and not inside it, is refused" {
-  var file = json.parse(json.encode(Setup { tool: loaded })).tree()
+  var file = json.parse(json.encode(Setup { tool: loaded_tool })).tree()
   load = file.remove_at(["tool", "load"]) else panic("a loaded tool has a load")
   expect file.put("load", load)
   expect_refusal(file.json(), naming: "load")
@@ -105,13 +91,13 @@ test "an empty tool is refused if a second load is beside it" {
 
 test "a reader that isn't strict loses a stray load, as README.md warns" {
   file = file_with(`,"load":"empty","laod":` + tips_json)
-  expect json.decode<Setup>(file).tool == empty
-  expect json.try_decode<Setup>(file) == Setup { tool: empty }
-  expect json.decode_strict<Setup>(file, ignores_unknown_names: true).tool == empty
+  expect json.decode<Setup>(file).tool == empty_tool
+  expect json.try_decode<Setup>(file) == Setup { tool: empty_tool }
+  expect json.decode_strict<Setup>(file, ignores_unknown_names: true).tool == empty_tool
 }
 
 test "a load whose overhang has a misspelled name is refused" {
-  file = json.encode(Setup { tool: loaded }).replace(`"overhang"`, `"Overhang"`)
+  file = json.encode(Setup { tool: loaded_tool }).replace(`"overhang"`, `"Overhang"`)
   expect_refusal(file, naming: "overhang")
 }
 
