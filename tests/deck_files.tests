@@ -1,7 +1,8 @@
 // Saves decks and reads them back, as a lab would.
 import json
 import travelheight {
-  Deck, Footprint, Labware, Leg, Length, Margin, Move, Point, Reach, Refusal, ShrinkError, Verdict,
+  Deck, Footprint, Labware, Leg, Length, Margin, Move, Point, Reach, ReadError, Refusal,
+  ShrinkError, Verdict,
 }
 import ./samples { block, loaded_tool, over_block }
 
@@ -153,28 +154,8 @@ test "two items in a file can't share a name, however it's escaped" {
   expect_refusal(twice, naming: "block")
 }
 
-test "an item's margin above the deck's own is refused" {
-  expect Deck.from_json(file_of([block_with_margin(5_001)])) fails :margin_above_deck("block")
-  expect_refusal(file_of([block_with_margin(5_001)]), naming: "block")
-}
-
-test "an item's margin below the floor is refused" {
-  expect Deck.from_json(file_of([block_with_margin(each(499, 0))])) fails :margin_below_floor(
-    "block"
-  )
-}
-
 test "a deck's margin below the standard one is refused" {
   expect_refusal(file_of([]).replace("5000", "4999"), naming: "margin")
-}
-
-test "an item's margin that's far out of range is refused as one that's just out is" {
-  (margin, message) = each(
-    (-1, "the margin above block can't be less than 500 µm"),
-    (1_000_000_000_000_000_001, "the margin above block can't be more than the deck's own"),
-  )
-
-  expect_refusal(file_of([block_with_margin(margin)]), naming: message)
 }
 
 test "a negative margin for the deck is refused with the least that it may be" {
@@ -182,6 +163,26 @@ test "a negative margin for the deck is refused with the least that it may be" {
     file_of([]).replace("5000", "-1"),
     naming: "margin in the deck's file: must be 5000 to 1000000000000000000",
   )
+}
+
+test "both readers refuse an item's margin that's out of range by the item's name, however far out" {
+  (margin, error, message) = each(
+    (
+      each(499, 0, -1, -5_000, -1_000_000_000_000_000_001),
+      ReadError.margin_below_floor("block"),
+      "the margin above block can't be less than 500 µm",
+    ),
+    (
+      each(5_001, 1_000_000_000_000_000_001),
+      ReadError.margin_above_deck("block"),
+      "the margin above block can't be more than the deck's own",
+    ),
+  )
+
+  text = file_of([block_with_margin(margin)])
+  expect Deck.from_json(text) fails e and e == error
+  expect Deck.from_json_shrinking(text, Deck.shrink_margin) fails e and e == error
+  expect "{error}" == message
 }
 
 test "a file can't shrink a margin by itself, even to 5 mm or more" {
@@ -192,22 +193,15 @@ test "a file can't shrink a margin by itself, even to 5 mm or more" {
   )
 
   expect Deck.from_json(text) fails :margin_shrunk("block")
+  expect "{ReadError.margin_shrunk("block")}"
+    == "the margin above block is less than the deck's own, which needs Deck.shrink_margin"
 }
 
-test "a refusal says what's wrong" {
+test "a refusal says what's wrong, and where" {
   (text, message) = each(
     ("", "the deck's file must be JSON, but is empty"),
     (file.replace("44000", "null"), "labware[0].height in the deck's file: is null"),
     (file_of([block_json, block_json]), "two items on the deck are named block"),
-    (file_of([block_with_margin(499)]), "the margin above block can't be less than 500 µm"),
-    (
-      file_of([block_with_margin(5_001)]),
-      "the margin above block can't be more than the deck's own",
-    ),
-    (
-      file_of([block_with_margin(500)]),
-      "the margin above block is less than the deck's own, which needs Deck.shrink_margin",
-    ),
   )
 
   expect Deck.from_json(text) fails e and "{e}" == message
@@ -221,13 +215,6 @@ test "a shrunk deck reads back for a caller that hands over the marked function"
   expect read.margin_for("block") == margin and read.margin_for("lid") == 5_000
   expect read.plan_move(loaded_tool, over_block) == :travel_at(height)
   expect read.to_json() == deck.to_json()
-}
-
-test "the marked function doesn't let a file go below the floor" {
-  expect Deck.from_json_shrinking(
-    file_of([block_with_margin(499)]),
-    Deck.shrink_margin,
-  ) fails :margin_below_floor("block")
 }
 
 test "a file is refused if the caller's own function fails, or sets another margin" {
@@ -316,8 +303,8 @@ test "a deck that's read gives the plans and routes of the one that was saved" (
   expect read.route(loaded_tool, reach, moves) == deck.route(loaded_tool, reach, moves)
 }
 
-// Each number in the file, by the text that gives it and its path.
-const numbers: List<(Text, Text)> = [
+// Each number whose range is the same in every file, by the text that gives it and its path.
+const fixed_range_numbers: List<(Text, Text)> = [
   (`"ceiling": 200000`, "ceiling"),
   (`"margin": 5000,`, "margin"),
   (`"x": 150000`, "labware[0].footprint.x"),
@@ -325,15 +312,22 @@ const numbers: List<(Text, Text)> = [
   (`"width": 127760`, "labware[0].footprint.width"),
   (`"depth": 85480`, "labware[0].footprint.depth"),
   (`"height": 44000`, "labware[0].height"),
-  (`"margin": 5000}`, "labware[0].margin"),
 ]
+
+// The range of an item's margin depends on the deck's, and has its own test above.
+const numbers = fixed_range_numbers + [(`"margin": 5000}`, "labware[0].margin")]
 
 fn file_with_number(member: Str, value: Str) -> Text {
   number = member.words().list()[1].trim_chars(ascii_set(",}"))
   file.replace(member, member.replace(number, value))
 }
 
-test "every number is refused by its place if it's null, of the wrong kind or out of range" {
+fn expect_malformed(text: Str, path: Str) {
+  expect Deck.from_json(text) fails :malformed(at, _) and at == path
+  expect Deck.from_json_shrinking(text, Deck.shrink_margin) fails :malformed(at, _) and at == path
+}
+
+test "every number is refused by its place if it's null, of the wrong kind or beyond 64 bits" {
   (member, path) = each(numbers)
   value = each(
     "null",
@@ -343,17 +337,16 @@ test "every number is refused by its place if it's null, of the wrong kind or ou
     `"5000"`,
     `"999999999999999999"`,
     "5000.5",
-    "1000000000000000001",
-    "-1000000000000000001",
     "18446744073709556616",  // This is 2^64 + 5,000.
   )
 
-  text = file_with_number(member, value)
-  expect Deck.from_json_shrinking(text, Deck.shrink_margin) fails e and match (path[..], value) {
-    ("labware[0].margin", "1000000000000000001") => e is :margin_above_deck("block")
-    ("labware[0].margin", "-1000000000000000001") => e is :margin_below_floor("block")
-    else => e is :malformed(at, _) and at == path
-  }
+  expect_malformed(file_with_number(member, value), path)
+}
+
+test "a number that's outside its fixed range is refused by its place" {
+  (member, path) = each(fixed_range_numbers)
+  value = each("1000000000000000001", "-1000000000000000001")
+  expect_malformed(file_with_number(member, value), path)
 }
 
 // The message, or none if the file is read.
@@ -376,12 +369,12 @@ test "a limit that an error gives is accepted, and the next number beyond it isn
 }
 
 test "only a coordinate may be negative" {
-  (member, path) = each(numbers)
+  (member, path) = each(fixed_range_numbers)
   text = file.replace(member, member.replace(": 0", ": 1").replace(": ", ": -"))
   if path.ends_with(".x") or path.ends_with(".y") {
     expect Deck.from_json(text).to_json() == unspaced(text)
   } else {
-    expect_refusal(text, naming: if path == "labware[0].margin" { "above block" } else { path })
+    expect_refusal(text, naming: path)
   }
 }
 
