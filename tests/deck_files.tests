@@ -21,6 +21,13 @@ fn block_with_margin(margin: Int) -> Text {
   block_json.replace(`"margin": 5000`, `"margin": ` + "{margin}")
 }
 
+// A file for the block, on a deck with a higher ceiling and a margin of 8 mm.
+fn roomy_file(block_margin: Str) -> Text {
+  file
+    .replace(`200000, "margin": 5000`, `250000, "margin": 8000`)
+    .replace("5000}", block_margin + "}")
+}
+
 fn unspaced(text: Str) -> Text { text.words().list().join("") }
 
 test "a deck is saved as README.md shows, apart from spacing" {
@@ -185,6 +192,17 @@ test "both readers refuse an item's margin that's out of range by the item's nam
   expect "{error}" == message
 }
 
+test "an item's margin is refused by its name while it fits in 64 bits, and then by its place" {
+  (margin, message) = each(
+    ("9223372036854775807", "the margin above block can't be more than the deck's own"),
+    ("9223372036854775808", "labware[0].margin in the deck's file: is out of range"),
+  )
+
+  text = roomy_file(block_margin: margin)
+  expect Deck.from_json(text) fails e and "{e}" == message
+  expect Deck.from_json_shrinking(text, Deck.shrink_margin) fails e and "{e}" == message
+}
+
 test "a file can't shrink a margin by itself, even to 5 mm or more" {
   text = each(
     file_of([block_with_margin(4_999)]),
@@ -215,6 +233,13 @@ test "a shrunk deck reads back for a caller that hands over the marked function"
   expect read.margin_for("block") == margin and read.margin_for("lid") == 5_000
   expect read.plan_move(loaded_tool, over_block) == :travel_at(height)
   expect read.to_json() == deck.to_json()
+}
+
+test "an item that's read with less than the deck's margin keeps it, and the bare deck its own" {
+  deck = Deck.from_json_shrinking(roomy_file(block_margin: "5000"), Deck.shrink_margin)
+  over_nothing = Move { from: Point { x: 0, y: 200_000 }, to: Point { x: 400_000, y: 200_000 } }
+  expect deck.plan(loaded_tool, [over_block, over_nothing])
+    == [:travel_at(199_000), :travel_at(158_000)]
 }
 
 test "a file is refused if the caller's own function fails, or sets another margin" {

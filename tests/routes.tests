@@ -47,6 +47,27 @@ test "a detour may run along the edge of the reach, and never beyond it" {
     == :refused(:no_way_round(too_tall))
 }
 
+test "a move along Y steps aside along X" {
+  move = Move { from: at(210_000, 50_000), to: at(210_000, 250_000) }
+  expect with_cycler().route_move(tool, reach, move)
+    == by_way_of(move, [at(265_001, 50_000), at(265_001, 250_000)], [105_000; 3])
+}
+
+test "the gantry itself may pass over the cycler, if its tool is set off to one side" {
+  footprint = Footprint { x: -10_000, y: 20_000, width: 20_000, depth: 20_000 }
+  expect with_cycler().route_move(Tool { ..tool, footprint }, reach, across)
+    == aside(185_001, 105_000)
+}
+
+test "a reach that's a single line has no way round, but allows a straight move" {
+  expect with_cycler().route_move(tool, Reach { ..reach, min_y: 140_000, max_y: 140_000 }, across)
+    == :refused(:no_way_round(too_tall))
+
+  beside = Move { from: at(50_000, 89_999), to: at(350_000, 89_999) }
+  expect with_cycler().route_move(tool, Reach { ..reach, min_y: 89_999, max_y: 89_999 }, beside)
+    == by_way_of(beside, [], [105_000])
+}
+
 test "a shrunk margin can let a move go straight, and never narrows the room to the side" {
   var deck = with_cycler()
   deck.shrink_margin("cycler", 2_000)
@@ -121,6 +142,18 @@ test "a detour winds between two walls" {
   expect legs.sum(
     leg => (leg.move.to.x - leg.move.from.x).abs() + (leg.move.to.y - leg.move.from.y).abs()
   ) == 820_004
+}
+
+test "a detour backs out of a pocket that opens away from the end" {
+  deck = Deck.new(200_000, [
+    item("far wall", at(200_000, 100_000), at(210_000, 200_000), 98_000),
+    item("front wall", at(100_000, 100_000), at(210_000, 110_000), 98_000),
+    item("back wall", at(100_000, 190_000), at(210_000, 200_000), 98_000),
+  ])
+
+  move = Move { ..across, from: at(150_000, 140_000) }
+  corners = [at(84_999, 140_000), at(84_999, 84_999), at(350_000, 84_999)]
+  expect deck.route_move(tool, reach, move) == by_way_of(move, corners, [105_000; 4])
 }
 
 test "if both ends are out of reach, or both are blocked, the start is reported" {
