@@ -1,10 +1,12 @@
 // Finds the best detour, by an A* search of the grid.
 part proofs/best, proofs/detour
 
+import ./gantry { Reach }
 import ./grid {
-  Grid, Reach, Stop, StopSet, a_stop_can_follow, a_stop_is_beside_only_its_own_crossing, distance,
-  following_needs_no_more_height, is_between, runs_along, turns_left,
+  Axis, Grid, Stop, a_stop_can_follow, a_stop_is_beside_only_its_own_crossing, distance,
+  following_needs_no_more_height, is_between, runs_along,
 }
+import ./stop_set { StopSet }
 import ./sweep { Length, Move, Point }
 import ./terrain { Terrain, is_along_an_axis }
 
@@ -23,6 +25,11 @@ fn Cost.is_below(self, other: Cost) -> Bool {
   if @length != other.length { return @length < other.length }
   if @legs != other.legs { return @legs < other.legs }
   @highest < other.highest
+}
+
+// The gantry has to turn at least once more, unless it's already running on the end's own line.
+fn turns_left(point: Point, axis: Axis, end: Point) -> Int {
+  Int(if axis == :x { point.y != end.y } else { point.x != end.x })
 }
 
 // A way from the start to a stop: the legs up to its last corner, and the one that it's on.

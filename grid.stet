@@ -1,30 +1,18 @@
-// The few lines that a best detour needs. A leg that's on none of them can slide sideways until it
-// is, without entering a zone or making the detour longer. So the search takes the same time
-// however many micrometres the deck spans.
+// The lines that a best detour runs along: through the move's two ends, and just outside each zone.
+// A leg that's on none of them can slide sideways until it is, without entering a zone or making
+// the detour longer. So the search's time depends on the number of zones, and not on how many
+// micrometres the deck spans.
 
 part proofs/grid
 
-import bitset { BitSet }
+import ./gantry { Reach }
 import ./sweep { Coordinate, Move, Point }
 import ./terrain { Interval, Terrain, Zone }
-
-// The rectangle that the gantry's position must stay in, edges included. It isn't a Footprint,
-// since that couldn't span every coordinate.
-pub data Reach { min_x: Coordinate, max_x: Coordinate, min_y: Coordinate, max_y: Coordinate }
-
-pub fn Reach.has(self, point: Point) -> Bool {
-  @min_x <= point.x <= @max_x and @min_y <= point.y <= @max_y
-}
 
 // The distance by way of one corner.
 pub fn distance(a: Point, b: Point) -> Int { (a.x - b.x).abs() + (a.y - b.y).abs() }
 
 pub type Axis = x | y
-
-// The gantry has to turn at least once more, unless it's already running on the end's own line.
-pub fn turns_left(point: Point, axis: Axis, end: Point) -> Int {
-  Int(if axis == :x { point.y != end.y } else { point.x != end.x })
-}
 
 // A crossing of two lines, and the axis that the gantry is running along there. `along` counts
 // the crossings in that direction, and `across` says which line it's running on.
@@ -33,21 +21,6 @@ pub data Stop { axis: Axis, along: Size, across: Size }
 // The same crossing, on the other axis.
 pub fn Stop.turned(self) -> Stop {
   Stop { axis: if @axis == :x { :y } else { :x }, along: @across, across: @along }
-}
-
-// A bit for each stop, line by line. A Set of every stop wouldn't fit in the processor's cache.
-pub type StopSet { lines: Map<(Axis, Size), BitSet> }
-
-pub fn StopSet.new() -> StopSet { StopSet { lines: Map() } }
-
-pub fn StopSet.has(self, stop: Stop) -> Bool {
-  @lines.get((stop.axis, stop.across)) is some(line) and line.has(stop.along)
-}
-
-pub fn StopSet.add(edit self, stop: Stop) {
-  claim every other: Stop { @has(other) == (other == stop or (old self).has(other)) }
-
-  @lines.get_or_insert((stop.axis, stop.across), BitSet.new()).add(stop.along)
 }
 
 // The lines' coordinates, in rising order, and the point that the move is heading for.

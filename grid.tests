@@ -24,20 +24,3 @@ test "a step turns on the spot or goes to the next crossing, and stays on the gr
   expect grid.neighbors(start.turned()).map(stop => grid.point(stop))
     == [move.from, Point { x: 90, y: 19 }]
 }
-
-test "a reach includes its edges" {
-  expect reach.has(Point { x: each(0, 100), y: each(0, 100) })
-  outside = each(-1, 101)
-  expect not reach.has(Point { x: outside, y: 0 }) and not reach.has(Point { x: 0, y: outside })
-}
-
-test "a set has just the stops that were added" (added: List<(Axis, u8, u8)>) {
-  stops = added.map(((axis, along, across)) => Stop { axis, along, across })
-  var set = StopSet.new()
-  for stop in stops { set.add(stop) }
-  for stop in stops {
-    for other in [stop, stop.turned(), Stop { ..stop, along: stop.along + 1 }] {
-      expect set.has(other) == stops.has(other)
-    }
-  }
-}
