@@ -1,5 +1,5 @@
 // Finds the best detour, by an A* search of the grid.
-part proofs/best, proofs/detour
+part proofs/best, proofs/trails
 
 import ./gantry { Reach }
 import ./grid {
@@ -12,6 +12,27 @@ import ./terrain { Terrain, is_along_an_axis }
 
 // A straight move, and the gantry's Z for the whole of it.
 pub data Leg { move: Move, height: Length }
+
+// What stays the same throughout one search. `start` is the stop at the move's start.
+type Course { terrain: read Terrain, reach: Reach, move: Move, grid: Grid, start: Stop }
+  claim @grid.fits(@terrain, @reach) and @move.from != @move.to
+  claim @grid.has_crossing(@move.from) and @grid.has_crossing(@move.to)
+  claim @grid.has(@start) and @grid.point(@start) == @move.from
+
+fn Course.new(terrain: Terrain, reach: Reach, move: Move) -> Course {
+  proved require reach.has(move.from), reach.has(move.to), move.from != move.to
+
+  grid = Grid.new(terrain, reach, move)
+  start = grid.stop_at(move.from)
+  Course { terrain, reach, move, grid, start }
+}
+
+// The gantry has to turn at least once more, unless it's already running on the end's own line.
+fn Course.turns_left(self, point: Point, axis: Axis) -> Int {
+  Int(if axis == :x { point.y != @move.to.y } else { point.x != @move.to.x })
+}
+
+fn Course.distance_left(self, point: Point) -> Int { distance(point, @move.to) }
 
 // The least that a detour could cost if it began with some trail. It counts the length and the turn
 // that are still needed, so the search heads for the end, and seldom visits most of the grid.
@@ -27,27 +48,23 @@ fn Cost.is_below(self, other: Cost) -> Bool {
   @highest < other.highest
 }
 
-// The gantry has to turn at least once more, unless it's already running on the end's own line.
-fn turns_left(point: Point, axis: Axis, end: Point) -> Int {
-  Int(if axis == :x { point.y != end.y } else { point.x != end.x })
-}
-
 // A way from the start to a stop: the legs up to its last corner, and the one that it's on.
 type Trail { stop: Stop, cost: Cost, finished: Frozen<List<Leg>>, leg: Leg }
 
 fn is_cheaper(a: Trail, b: Trail) -> Bool { a.cost.is_below(b.cost) }
 
 // A trail that hasn't left the move's start.
-fn Trail.new(stop: Stop, move: Move, height: Length) -> Trail {
+fn Trail.new(stop: Stop, height: Length, course: Course) -> Trail {
+  here = course.move.from
   Trail {
     stop,
     cost: Cost {
-      length: distance(move.from, move.to),
-      legs: 1 + turns_left(move.from, stop.axis, move.to),
+      length: course.distance_left(here),
+      legs: 1 + course.turns_left(here, stop.axis),
       highest: height,
     },
     finished: Frozen.of([]),
-    leg: Leg { move: Move { from: move.from, to: move.from }, height },
+    leg: Leg { move: Move { from: here, to: here }, height },
   }
 }
 
@@ -64,20 +81,20 @@ fn Trail.legs(self) -> List<Leg> {
 //
 // The cost is counted afresh, so that the compiler sees that it fits without any claim. If a guard
 // needs one, `stet add` rejects each package that uses this one (test/ban.sh).
-fn Trail.step_to(self, stop: Stop, point: Point, end: Point, terrain: Terrain) -> Trail? {
+fn Trail.step_to(self, stop: Stop, point: Point, course: Course) -> Trail? {
   here = @leg.move.to
   is_turn = stop.axis != @stop.axis
   move = Move { from: if is_turn { here } else { @leg.move.from }, to: point }
-  height = try terrain.height_for(move)
+  height = try course.terrain.height_for(move)
   finished = if is_turn { Frozen.of(@legs()) } else { @finished }
   finished_length = finished.value.sum(leg => i128(distance(leg.move.from, leg.move.to)))
   Trail {
     stop,
     cost: Cost {
-      length: finished_length + distance(move.from, point) + distance(point, end),
+      length: finished_length + distance(move.from, point) + course.distance_left(point),
 
       // A turn adds no leg if the last went nowhere, but it mustn't make a trail cheaper.
-      legs: max(@cost.legs, finished.value.size + 1 + turns_left(point, stop.axis, end)),
+      legs: max(@cost.legs, finished.value.size + 1 + course.turns_left(point, stop.axis)),
       highest: max(@cost.highest, height),
     },
     finished,
@@ -86,32 +103,32 @@ fn Trail.step_to(self, stop: Stop, point: Point, end: Point, terrain: Terrain) -
 }
 
 // Adds the trails that go one step further than this one, to stops that aren't settled.
-fn Trail.branch(self, grid: Grid, terrain: Terrain, settled: StopSet, edit waiting: Heap<Trail>) {
-  proved require @is_on(grid, terrain), @came_from_settled(grid, settled)
+fn Trail.branch(self, course: Course, settled: StopSet, edit waiting: Heap<Trail>) {
+  proved require @is_on(course), @came_from_settled(course.grid, settled)
   proved require is_heap(waiting.items(), is_cheaper)
   claim is_heap(waiting.items(), is_cheaper)
-  claim @adds_only_its_steps((old waiting).items(), waiting.items(), grid, terrain)
+  claim @adds_only_its_steps((old waiting).items(), waiting.items(), course)
   claim every stop: Stop {
-    settled.has(stop) or @has_tried(stop, waiting.items(), grid, terrain)
+    settled.has(stop) or @has_tried(stop, waiting.items(), course)
   }
 
-  stops = grid.neighbors(@stop)
+  stops = course.grid.neighbors(@stop)
   for at, stop in stops {
     invariant is_heap(waiting.items(), is_cheaper)
     invariant every done in stops[..at] {
-      settled.has(done) or @has_tried(done, waiting.items(), grid, terrain)
+      settled.has(done) or @has_tried(done, waiting.items(), course)
     }
 
     if settled.has(stop) { continue }
     spec before = waiting.items()
-    next = @step_to(stop, grid.point(stop), grid.end, terrain) else {
-      proof a_refused_step_is_impossible(self, stop, before, grid, terrain)
+    next = @step_to(stop, course.grid.point(stop), course) else {
+      proof a_refused_step_is_impossible(self, stop, before, course)
       continue
     }
 
     spec added = next
     waiting.push(next, is_cheaper)
-    proof a_step_is_tried(self, added, before, waiting.items(), grid, terrain)
+    proof a_step_is_tried(self, added, before, waiting.items(), course)
   }
 }
 
@@ -126,20 +143,19 @@ pub fn best_detour(terrain: Terrain, reach: Reach, move: Move) -> List<Leg>? {
     }
   }
 
-  grid = Grid.new(terrain, reach, move)
-  start = grid.stop_at(move.from)
+  course = Course.new(terrain, reach, move)
   height = try terrain.height_for(Move { from: move.from, to: move.from })
 
   // A stop is settled once the cheapest trail to it is known. Only the proof needs its cost.
   var settled = StopSet.new(), waiting = Heap<Trail>()
   spec var costs = SpecMap<Stop, Cost>()
-  waiting.push(Trail.new(start.turned(), move, height), is_cheaper)
-  waiting.push(Trail.new(start, move, height), is_cheaper)
+  waiting.push(Trail.new(course.start.turned(), height, course), is_cheaper)
+  waiting.push(Trail.new(course.start, height, course), is_cheaper)
   loop {
     invariant is_heap(waiting.items(), is_cheaper)
     invariant every stop: Stop { settled.has(stop) == costs.has(stop) }
     invariant every each in waiting.items() {
-      each.is_sound(grid, terrain, reach, move.from) and each.came_from_settled(grid, settled)
+      each.is_sound(course) and each.came_from_settled(course.grid, settled)
     }
 
     // No waiting trail is cheaper than a settled stop, so none has to be settled twice.
@@ -147,17 +163,17 @@ pub fn best_detour(terrain: Terrain, reach: Reach, move: Move) -> List<Leg>? {
 
     // Every step from the start or a settled stop has been tried, so any way to the end leaves the
     // settled stops by a waiting trail.
-    invariant has_started(grid, start, height, costs, waiting.items())
-    invariant is_explored(grid, terrain, costs, waiting.items())
+    invariant has_started(course, costs, waiting.items())
+    invariant is_explored(course, costs, waiting.items())
 
-    decreases (2 * grid.xs.size * grid.ys.size - costs.size(), waiting.size)
+    decreases (course.stop_count() - costs.size(), waiting.size)
 
     spec costs_before = costs
     spec before = waiting.items()
     prove every rival: List<Leg> {
       if is_way_round(terrain, reach, move, rival) { has_one_within(before, score_of(rival)) }
     } by {
-      every_rival_is_matched(grid, terrain, reach, move, start, height, costs, before, rival)
+      every_rival_is_matched(course, costs, before, rival)
     }
 
     trail = try waiting.pop(is_cheaper)
@@ -165,39 +181,28 @@ pub fn best_detour(terrain: Terrain, reach: Reach, move: Move) -> List<Leg>? {
     prove is_cheapest_of(trail, before, rest)
 
     // Saying this of the trails that are left makes the proof much quicker.
-    prove every each in rest { each.is_sound(grid, terrain, reach, move.from) }
+    prove every each in rest { each.is_sound(course) }
     if settled.has(trail.stop) {
-      proof skipping_loses_nothing(trail, costs, before, rest, grid, terrain, start, height)
+      proof skipping_loses_nothing(trail, costs, before, rest, course)
       continue
     }
 
     if trail.leg.move.to == move.to {
-      proof legs_are_a_detour(trail, grid, terrain, reach, move.from)
+      proof legs_are_a_detour(trail, course)
       return trail.legs()
     }
 
     settled.add(trail.stop)
     spec costs = costs.with_entry(trail.stop, trail.cost)
-    proof stops_are_few(grid, costs.keys())
-    trail.branch(grid, terrain, settled, edit waiting)
-    proof settling_loses_nothing(
-      trail,
-      costs_before,
-      costs,
-      before,
-      rest,
-      waiting.items(),
-      grid,
-      terrain,
-      start,
-      height,
-    )
+    proof stops_are_few(course, costs.keys())
+    trail.branch(course, settled, edit waiting)
+    proof settling_loses_nothing(trail, costs_before, costs, before, rest, waiting.items(), course)
     prove every next in waiting.items() {
-      if trail.leads_to(next, grid, terrain) {
-        next.is_sound(grid, terrain, reach, move.from) and next.came_from_settled(grid, settled)
+      if trail.leads_to(next, course) {
+        next.is_sound(course) and next.came_from_settled(course.grid, settled)
       }
     } by {
-      a_step_is_sound(trail, next, grid, terrain, reach, move.from, settled)
+      a_step_is_sound(trail, next, course, settled)
     }
   }
 }

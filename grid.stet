@@ -23,15 +23,14 @@ pub fn Stop.turned(self) -> Stop {
   Stop { axis: if @axis == :x { :y } else { :x }, along: @across, across: @along }
 }
 
-// The lines' coordinates, in rising order, and the point that the move is heading for.
-pub data Grid { xs: List<Coordinate>, ys: List<Coordinate>, end: Point }
+// The lines' coordinates, in rising order.
+pub data Grid { xs: List<Coordinate>, ys: List<Coordinate> }
 
 pub fn Grid.new(terrain: Terrain, reach: Reach, move: Move) -> Grid {
   proved require reach.has(move.from), reach.has(move.to)
   claim result.fits(terrain, reach)
     and result.has_crossing(move.from)
     and result.has_crossing(move.to)
-    and result.end == move.to
 
   Grid {
     xs: lines_beside(
@@ -48,7 +47,6 @@ pub fn Grid.new(terrain: Terrain, reach: Reach, move: Move) -> Grid {
       reach.min_y,
       reach.max_y,
     ),
-    end: move.to,
   }
 }
 

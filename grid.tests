@@ -13,8 +13,7 @@ const reach = Reach { min_x: 0, max_x: 100, min_y: 0, max_y: 100 }
 const move = Move { from: Point { x: 90, y: 5 }, to: Point { x: 10, y: 5 } }
 
 test "a grid has one line for each end and beside each zone, as far as the reach goes" {
-  expect Grid.new(two_zones, reach, move)
-    == Grid { xs: [10, 29, 41, 90], ys: [5, 19, 51, 100], end: move.to }
+  expect Grid.new(two_zones, reach, move) == Grid { xs: [10, 29, 41, 90], ys: [5, 19, 51, 100] }
 }
 
 test "a step turns on the spot or goes to the next crossing, and stays on the grid" {
