@@ -13,6 +13,96 @@ import ./terrain { Terrain, is_along_an_axis }
 // A straight move, and the gantry's Z for the whole of it.
 pub data Leg { move: Move, height: Length }
 
+// Returns the shortest detour, with ties going to the fewest legs and then to the lowest, or none
+// if there's no detour at all.
+pub fn best_detour(terrain: Terrain, reach: Reach, move: Move) -> List<Leg>? {
+  proved require reach.has(move.from), reach.has(move.to), move.from != move.to
+  claim if result is some(legs) { is_detour(terrain, reach, move, legs) }
+  claim every rival: List<Leg> {
+    if is_way_round(terrain, reach, move, rival) {
+      result is some(legs) and score_of(legs).is_at_most(score_of(rival))
+    }
+  }
+
+  var search = Search.new(Course.new(terrain, reach, move))
+  loop {
+    invariant search.findings().miss_nothing(search.course)
+    decreases search.stops_left()
+
+    trail = try search.take_next()
+    if trail.leg.move.to == move.to {
+      proof legs_are_a_detour(trail, search.course)
+      return trail.legs()
+    }
+
+    search.settle(trail)
+  }
+}
+
+// A search in progress. A stop is settled once the cheapest trail to it is known, and the trails
+// that go one step further are then waiting. Only the proof needs the settled stops' costs.
+type Search {
+  course: Course,
+  waiting: Heap<Trail>,
+  settled: StopSet,
+  costs: ProofOnly<SpecMap<Stop, Cost>>,
+}
+  claim is_heap(@waiting.items(), is_cheaper)
+  claim every stop: Stop { @settled.has(stop) == @costs.has(stop) }
+  claim every trail in @waiting.items() {
+    trail.is_sound(@course) and trail.came_from_settled(@course.grid, @settled)
+  }
+
+// Sets out along both axes, unless the gantry can't even stand at the start.
+fn Search.new(take course: Course) -> Search {
+  claim result.findings().miss_nothing(result.course)
+
+  var waiting = Heap<Trail>()
+  if course.terrain.height_for(course.standing_at_start()) is some(height) {
+    waiting.push(Trail.new(course.start.turned(), height, course), is_cheaper)
+    waiting.push(Trail.new(course.start, height, course), is_cheaper)
+  }
+
+  Search { course, waiting, settled: StopSet.new(), costs: proof_only(SpecMap<Stop, Cost>()) }
+}
+
+// Takes out the cheapest trail to a stop that isn't settled, or returns none if there's none left.
+fn Search.take_next(edit self) -> Trail? {
+  proved require @findings().miss_nothing(@course)
+  claim if result is some(trail) { @has_taken(trail) }
+  claim every rival: List<Leg> {
+    if @course.has_rival(rival) {
+      result is some(trail) and trail.cost.score().is_at_most(score_of(rival))
+    }
+  }
+
+  loop {
+    invariant @findings().miss_nothing(@course)
+    decreases @waiting.size
+
+    spec before = @findings()
+    proof every_rival_is_matched(@course, before)
+    trail = try @waiting.pop(is_cheaper)
+    proof taking_loses_nothing(@course, before, trail, @findings())
+    if not @settled.has(trail.stop) { return trail }
+  }
+}
+
+// Settles the trail's stop, and goes one step further from there in each direction.
+fn Search.settle(edit self, trail: Trail) {
+  proved require @has_taken(trail), trail.leg.move.to != @course.move.to
+  claim @findings().miss_nothing(@course)
+  claim 0 <= @stops_left() < (old self).stops_left()
+
+  spec before = @findings()
+  @settled.add(trail.stop)
+  @costs = proof_only(@costs.with_entry(trail.stop, trail.cost))
+  trail.branch(@course, @settled, edit @waiting)
+  proof steps_are_sound(trail, @course, @settled)
+  proof settling_loses_nothing(@course, before, trail, @findings())
+  proof stops_are_few(@course, @costs.keys())
+}
+
 // What stays the same throughout one search. `start` is the stop at the move's start.
 type Course { terrain: read Terrain, reach: Reach, move: Move, grid: Grid, start: Stop }
   claim @grid.fits(@terrain, @reach) and @move.from != @move.to
@@ -26,6 +116,8 @@ fn Course.new(terrain: Terrain, reach: Reach, move: Move) -> Course {
   start = grid.stop_at(move.from)
   Course { terrain, reach, move, grid, start }
 }
+
+fn Course.standing_at_start(self) -> Move { Move { from: @move.from, to: @move.from } }
 
 // The gantry has to turn at least once more, unless it's already running on the end's own line.
 fn Course.turns_left(self, point: Point, axis: Axis) -> Int {
@@ -64,7 +156,7 @@ fn Trail.new(stop: Stop, height: Length, course: Course) -> Trail {
       highest: height,
     },
     finished: Frozen.of([]),
-    leg: Leg { move: Move { from: here, to: here }, height },
+    leg: Leg { move: course.standing_at_start(), height },
   }
 }
 
@@ -129,81 +221,6 @@ fn Trail.branch(self, course: Course, settled: StopSet, edit waiting: Heap<Trail
     spec added = next
     waiting.push(next, is_cheaper)
     proof a_step_is_tried(self, added, before, waiting.items(), course)
-  }
-}
-
-// Returns the shortest detour, with ties going to the fewest legs and then to the lowest, or none
-// if there's no detour at all.
-pub fn best_detour(terrain: Terrain, reach: Reach, move: Move) -> List<Leg>? {
-  proved require reach.has(move.from), reach.has(move.to), move.from != move.to
-  claim if result is some(legs) { is_detour(terrain, reach, move, legs) }
-  claim every rival: List<Leg> {
-    if is_way_round(terrain, reach, move, rival) {
-      result is some(legs) and score_of(legs).is_at_most(score_of(rival))
-    }
-  }
-
-  course = Course.new(terrain, reach, move)
-  height = try terrain.height_for(Move { from: move.from, to: move.from })
-
-  // A stop is settled once the cheapest trail to it is known. Only the proof needs its cost.
-  var settled = StopSet.new(), waiting = Heap<Trail>()
-  spec var costs = SpecMap<Stop, Cost>()
-  waiting.push(Trail.new(course.start.turned(), height, course), is_cheaper)
-  waiting.push(Trail.new(course.start, height, course), is_cheaper)
-  loop {
-    invariant is_heap(waiting.items(), is_cheaper)
-    invariant every stop: Stop { settled.has(stop) == costs.has(stop) }
-    invariant every each in waiting.items() {
-      each.is_sound(course) and each.came_from_settled(course.grid, settled)
-    }
-
-    // No waiting trail is cheaper than a settled stop, so none has to be settled twice.
-    invariant settles_in_order(costs, waiting.items())
-
-    // Every step from the start or a settled stop has been tried, so any way to the end leaves the
-    // settled stops by a waiting trail.
-    invariant has_started(course, costs, waiting.items())
-    invariant is_explored(course, costs, waiting.items())
-
-    decreases (course.stop_count() - costs.size(), waiting.size)
-
-    spec costs_before = costs
-    spec before = waiting.items()
-    prove every rival: List<Leg> {
-      if is_way_round(terrain, reach, move, rival) { has_one_within(before, score_of(rival)) }
-    } by {
-      every_rival_is_matched(course, costs, before, rival)
-    }
-
-    trail = try waiting.pop(is_cheaper)
-    spec rest = waiting.items()
-    prove is_cheapest_of(trail, before, rest)
-
-    // Saying this of the trails that are left makes the proof much quicker.
-    prove every each in rest { each.is_sound(course) }
-    if settled.has(trail.stop) {
-      proof skipping_loses_nothing(trail, costs, before, rest, course)
-      continue
-    }
-
-    if trail.leg.move.to == move.to {
-      proof legs_are_a_detour(trail, course)
-      return trail.legs()
-    }
-
-    settled.add(trail.stop)
-    spec costs = costs.with_entry(trail.stop, trail.cost)
-    proof stops_are_few(course, costs.keys())
-    trail.branch(course, settled, edit waiting)
-    proof settling_loses_nothing(trail, costs_before, costs, before, rest, waiting.items(), course)
-    prove every next in waiting.items() {
-      if trail.leads_to(next, course) {
-        next.is_sound(course) and next.came_from_settled(course.grid, settled)
-      }
-    } by {
-      a_step_is_sound(trail, next, course, settled)
-    }
   }
 }
 

@@ -39,6 +39,53 @@ spec fn Course.can_step(self, stop: Stop, next: Stop, height: Int) -> Bool {
     and @terrain.clears(Move { from: @grid.point(stop), to: @grid.point(next) }, height)
 }
 
+// What a search knows: the cost of each settled stop, and the trails that are waiting.
+spec data Findings { costs: SpecMap<Stop, Cost>, waiting: [Trail] }
+
+spec fn Search.findings(self) -> Findings { Findings { costs: @costs, waiting: @waiting.items() } }
+
+// The search's invariant. Every step from the start or a settled stop has been tried, so any way to
+// the end leaves the settled stops by a waiting trail.
+spec fn Findings.miss_nothing(self, course: Course) -> Bool {
+  @cover_the_start(course) and @cover_each_step(course) and @are_in_order()
+}
+
+// Whether the search has set out along both axes, if it can set out at all.
+spec fn Findings.cover_the_start(self, course: Course) -> Bool {
+  Course { terrain, start, .. } = course
+  every height: Int {
+    if height <= terrain.ceiling and terrain.clears(course.standing_at_start(), height) {
+      @lead_to(start, first_score(start.axis, height, course))
+        and @lead_to(start.turned(), first_score(start.turned().axis, height, course))
+    }
+  }
+}
+
+// Whether every step from a settled stop has been tried, and none of them is the move's end.
+spec fn Findings.cover_each_step(self, course: Course) -> Bool {
+  every stop, cost in @costs {
+    course.grid.has(stop) and course.grid.point(stop) != course.move.to and every next: Stop {
+      every height: Int {
+        if course.can_step(stop, next, height) {
+          @lead_to(next, cost.score().after(stop, next, height, course))
+        }
+      }
+    }
+  }
+}
+
+// Whether no waiting trail is cheaper than a settled stop, so that none has to be settled twice.
+spec fn Findings.are_in_order(self) -> Bool {
+  every _, cost in @costs {
+    every trail in @waiting { not trail.cost.is_below(cost) }
+  }
+}
+
+// Whether the search has a way to the stop that's no worse than this.
+spec fn Findings.lead_to(self, stop: Stop, score: Score) -> Bool {
+  is_settled(stop, score, @costs) or is_awaited(stop, score, @waiting)
+}
+
 spec fn is_settled(stop: Stop, score: Score, costs: SpecMap<Stop, Cost>) -> Bool {
   costs.get(stop) is some(cost) and cost.score().is_at_most(score)
 }
@@ -47,53 +94,23 @@ spec fn is_awaited(stop: Stop, score: Score, waiting: [Trail]) -> Bool {
   any trail in waiting { trail.stop == stop and trail.cost.score().is_at_most(score) }
 }
 
-// Whether the search has a way to the stop that's no worse than this.
-spec fn is_found(stop: Stop, score: Score, costs: SpecMap<Stop, Cost>, waiting: [Trail]) -> Bool {
-  is_settled(stop, score, costs) or is_awaited(stop, score, waiting)
-}
-
-// Whether the search has set out along both axes, if it can set out at all.
-spec fn has_started(course: Course, costs: SpecMap<Stop, Cost>, waiting: [Trail]) -> Bool {
-  start = course.start
-  turned = start.turned()
-  every height: Int {
-    if height <= course.terrain.ceiling
-        and course.terrain.clears(Move { ..course.move, to: course.move.from }, height) {
-      is_found(start, first_score(start.axis, height, course), costs, waiting)
-        and is_found(turned, first_score(turned.axis, height, course), costs, waiting)
-    }
-  }
-}
-
-// Whether every step from a settled stop has been tried, and none of them is the move's end.
-spec fn is_explored(course: Course, costs: SpecMap<Stop, Cost>, waiting: [Trail]) -> Bool {
-  every stop, cost in costs {
-    course.grid.has(stop) and course.grid.point(stop) != course.move.to and every next: Stop {
-      every height: Int {
-        if course.can_step(stop, next, height) {
-          is_found(next, cost.score().after(stop, next, height, course), costs, waiting)
-        }
-      }
-    }
-  }
-}
-
 spec fn has_one_within(waiting: [Trail], score: Score) -> Bool {
   any trail in waiting { trail.cost.score().is_at_most(score) }
 }
 
+spec fn Course.has_rival(self, legs: [Leg]) -> Bool { is_way_round(@terrain, @reach, @move, legs) }
+
 // A rival has `leg` and then `rest` still to go. The stop is beside it, and was found for `score`.
 proof fn a_rival_is_matched(
   course: Course,
-  costs: SpecMap<Stop, Cost>,
-  waiting: [Trail],
+  findings: Findings,
   stop: Stop,
   score: Score,
   leg: Move,
   rest: [Leg],
 ) {
-  require is_explored(course, costs, waiting)
-  require course.grid.is_beside(stop, leg.from), is_found(stop, score, costs, waiting)
+  require findings.cover_each_step(course)
+  require course.grid.is_beside(stop, leg.from), findings.lead_to(stop, score)
   require runs_along(leg, stop.axis), course.reach.has(leg.from), course.reach.has(leg.to)
   require course.terrain.clears(leg, score.highest), score.highest <= course.terrain.ceiling
   require is_way_round(course.terrain, course.reach, Move { ..course.move, from: leg.to }, rest)
@@ -101,7 +118,7 @@ proof fn a_rival_is_matched(
   decreases (rest.size, distance(leg.from, leg.to))
 
   spec here = course.grid.point(stop)
-  claim has_one_within(waiting, Score {
+  claim has_one_within(findings.waiting, Score {
     length: score.length
       - course.distance_left(here)
       + distance(here, leg.from)
@@ -114,7 +131,7 @@ proof fn a_rival_is_matched(
   Course { terrain, reach, move, grid, .. } = course
 
   // What the score counts as still needed is no more than the rival takes.
-  if not is_settled(stop, score, costs) {
+  if not is_settled(stop, score, findings.costs) {
     no_way_is_shorter(rest, Move { ..move, from: leg.to })
     return
   }
@@ -125,7 +142,7 @@ proof fn a_rival_is_matched(
     so_far = Move { ..leg, to: point }
     following_needs_no_more_height(grid, terrain, reach, stop, next, so_far, score.highest)
     after = score.after(stop, next, score.highest, course)
-    a_rival_is_matched(course, costs, waiting, next, after, Move { ..leg, from: point }, rest)
+    a_rival_is_matched(course, findings, next, after, Move { ..leg, from: point }, rest)
     return
   }
 
@@ -133,14 +150,14 @@ proof fn a_rival_is_matched(
   a_stop_is_beside_only_its_own_crossing(grid, terrain, reach, stop, move.to)
   following = rest[0].move
   if runs_along(following, stop.axis) {
-    a_rival_is_matched(course, costs, waiting, stop, score, following, rest[1..])
+    a_rival_is_matched(course, findings, stop, score, following, rest[1..])
     return
   }
 
   next = stop.turned()
-  a_step_is_found(course, costs, waiting, stop, next, score)
+  a_step_is_found(course, findings, stop, next, score)
   after = score.after(stop, next, score.highest, course)
-  a_rival_is_matched(course, costs, waiting, next, after, following, rest[1..])
+  a_rival_is_matched(course, findings, next, after, following, rest[1..])
 }
 
 proof fn no_way_is_shorter(legs: [Leg], move: Move) {
@@ -152,34 +169,23 @@ proof fn no_way_is_shorter(legs: [Leg], move: Move) {
   }
 }
 
-proof fn a_step_is_found(
-  course: Course,
-  costs: SpecMap<Stop, Cost>,
-  waiting: [Trail],
-  stop: Stop,
-  next: Stop,
-  score: Score,
-) {
-  require is_explored(course, costs, waiting), is_settled(stop, score, costs)
+proof fn a_step_is_found(course: Course, findings: Findings, stop: Stop, next: Stop, score: Score) {
+  require findings.cover_each_step(course), is_settled(stop, score, findings.costs)
   require course.can_step(stop, next, score.highest)
-  claim is_found(next, score.after(stop, next, score.highest, course), costs, waiting)
+  claim findings.lead_to(next, score.after(stop, next, score.highest, course))
 }
 
 // So the cheapest waiting trail is no worse than any rival, and if none waits, there's no rival.
-proof fn every_rival_is_matched(
-  course: Course,
-  costs: SpecMap<Stop, Cost>,
-  waiting: [Trail],
-  rival: [Leg],
-) {
-  require has_started(course, costs, waiting), is_explored(course, costs, waiting)
-  require is_way_round(course.terrain, course.reach, course.move, rival)
-  claim has_one_within(waiting, score_of(rival))
-
-  leg = rival[0].move
-  stop = if runs_along(leg, course.start.axis) { course.start } else { course.start.turned() }
-  score = first_score(stop.axis, highest_of(rival), course)
-  a_rival_is_matched(course, costs, waiting, stop, score, leg, rival[1..])
+proof fn every_rival_is_matched(course: Course, findings: Findings) {
+  require findings.miss_nothing(course)
+  claim every rival: List<Leg> {
+    if course.has_rival(rival) { has_one_within(findings.waiting, score_of(rival)) }
+  } by {
+    leg = rival[0].move
+    stop = if runs_along(leg, course.start.axis) { course.start } else { course.start.turned() }
+    score = first_score(stop.axis, highest_of(rival), course)
+    a_rival_is_matched(course, findings, stop, score, leg, rival[1..])
+  }
 }
 
 spec fn Trail.adds_only_its_steps(self, before: [Trail], after: [Trail], course: Course) -> Bool {
@@ -221,10 +227,22 @@ proof fn a_step_is_tried(
   }
 }
 
-spec fn settles_in_order(costs: SpecMap<Stop, Cost>, waiting: [Trail]) -> Bool {
-  every _, cost in costs {
-    every trail in waiting { not trail.cost.is_below(cost) }
-  }
+// Whether this trail is the next to settle, and has been taken out of those that were waiting.
+spec fn Search.has_taken(self, trail: Trail) -> Bool {
+  trail.is_sound(@course)
+    and trail.came_from_settled(@course.grid, @settled)
+    and @findings().lack_only(trail, @course)
+}
+
+// Whether the trail is the cheapest to any stop that isn't settled, and nothing else is missing.
+spec fn Findings.lack_only(self, trail: Trail, course: Course) -> Bool {
+  not @costs.has(trail.stop)
+    and (every other in @waiting { not other.cost.is_below(trail.cost) })
+    and @with_trail(trail).miss_nothing(course)
+}
+
+spec fn Findings.with_trail(self, trail: Trail) -> Findings {
+  Findings { ..self, waiting: @waiting + [trail] }
 }
 
 // Whether the trail is the cheapest of those before, and `rest` is the others.
@@ -236,47 +254,31 @@ spec fn is_cheapest_of(trail: Trail, before: [Trail], rest: [Trail]) -> Bool {
     and every each in rest { before.has(each) }
 }
 
-proof fn skipping_loses_nothing(
-  trail: Trail,
-  costs: SpecMap<Stop, Cost>,
-  before: [Trail],
-  rest: [Trail],
-  course: Course,
-) {
-  require is_cheapest_of(trail, before, rest),
-    costs.has(trail.stop),
-    settles_in_order(costs, before)
-  require has_started(course, costs, before), is_explored(course, costs, before)
-  claim settles_in_order(costs, rest)
-  claim has_started(course, costs, rest), is_explored(course, costs, rest)
+// A trail to a settled stop can be dropped, since that stop was reached for no more.
+proof fn taking_loses_nothing(course: Course, before: Findings, trail: Trail, after: Findings) {
+  require before.miss_nothing(course)
+  require is_cheapest_of(trail, before.waiting, after.waiting), identical(after.costs, before.costs)
+  claim if after.costs.has(trail.stop) {
+    after.miss_nothing(course)
+  } else {
+    after.lack_only(trail, course)
+  }
 }
 
-proof fn settling_loses_nothing(
-  trail: Trail,
-  costs_before: SpecMap<Stop, Cost>,
-  costs: SpecMap<Stop, Cost>,
-  before: [Trail],
-  rest: [Trail],
-  after: [Trail],
-  course: Course,
-) {
-  require is_cheapest_of(trail, before, rest), trail.adds_only_its_steps(rest, after, course)
-  require every stop: Stop { costs.has(stop) or trail.has_tried(stop, after, course) }
-  require course.grid.has(trail.stop),
-    course.grid.point(trail.stop) != course.move.to,
-    not costs_before.has(trail.stop)
+proof fn settling_loses_nothing(course: Course, before: Findings, trail: Trail, after: Findings) {
+  require before.lack_only(trail, course)
+  require course.grid.has(trail.stop), course.grid.point(trail.stop) != course.move.to
+  require identical(after.costs, before.costs.with_entry(trail.stop, trail.cost))
+  require trail.adds_only_its_steps(before.waiting, after.waiting, course)
   require every stop: Stop {
-    costs.get(stop) == if stop == trail.stop { trail.cost } else { costs_before.get(stop) }
+    after.costs.has(stop) or trail.has_tried(stop, after.waiting, course)
   }
 
-  require settles_in_order(costs_before, before)
-  require has_started(course, costs_before, before), is_explored(course, costs_before, before)
-  claim settles_in_order(costs, after)
-  claim has_started(course, costs, after), is_explored(course, costs, after)
+  claim after.miss_nothing(course)
 
   prove every stop: Stop {
     every score: Score {
-      if is_found(stop, score, costs_before, before) { is_found(stop, score, costs, after) }
+      if before.with_trail(trail).lead_to(stop, score) { after.lead_to(stop, score) }
     }
   }
 }

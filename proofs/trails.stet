@@ -68,11 +68,16 @@ proof fn legs_are_a_detour(trail: Trail, course: Course) {
   claim every leg in legs { leg.height <= trail.cost.highest }
 }
 
-proof fn a_step_is_sound(trail: Trail, next: Trail, course: Course, settled: StopSet) {
-  require trail.is_sound(course), trail.leads_to(next, course), settled.has(trail.stop)
-  claim next.is_sound(course)
-  claim next.came_from_settled(course.grid, settled)
+proof fn steps_are_sound(trail: Trail, course: Course, settled: StopSet) {
+  require trail.is_sound(course), settled.has(trail.stop)
+  claim every next: Trail {
+    if trail.leads_to(next, course) {
+      next.is_sound(course) and next.came_from_settled(course.grid, settled)
+    }
+  }
 }
+
+spec fn Search.stops_left(self) -> Int { @course.stop_count() - @costs.size() }
 
 spec fn Course.stop_count(self) -> Int { 2 * @grid.xs.size * @grid.ys.size }
 
