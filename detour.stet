@@ -1,9 +1,8 @@
 // Finds the best detour, by an A* search of the grid.
 part proofs/best, proofs/trails
 
-import ./gantry { Reach }
 import ./grid {
-  Axis, Grid, Stop, a_stop_can_follow, a_stop_is_beside_only_its_own_crossing, distance,
+  Axis, Grid, Reach, Stop, a_stop_can_follow, a_stop_is_beside_only_its_own_crossing, distance,
   following_needs_no_more_height, is_between, runs_along,
 }
 import ./stop_set { StopSet }

@@ -3,9 +3,8 @@
 // the detour longer. So the search's time depends on the number of zones, and not on how many
 // micrometres the deck spans.
 
-part proofs/grid
+part reach, proofs/grid
 
-import ./gantry { Reach }
 import ./sweep { Coordinate, Move, Point }
 import ./terrain { Interval, Terrain, Zone }
 

@@ -11,7 +11,7 @@ must terminate
 
 import json { Json }
 import ./detour { is_fit_for_a_detour, joins_up, score_of }
-import ./gantry
+import ./grid
 import ./shrunk { ShrunkMargins }
 import ./sweep
 import ./terrain { Terrain, Zone, is_along_an_axis }
@@ -24,7 +24,7 @@ pub type Coordinate = sweep.Coordinate
 pub type Point = sweep.Point
 pub type Move = sweep.Move
 pub type Footprint = sweep.Footprint
-pub type Reach = gantry.Reach
+pub type Reach = grid.Reach
 pub type Leg = detour.Leg
 
 // The clearance that's kept above labware, unless a deck asks for more.

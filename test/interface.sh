@@ -19,7 +19,7 @@ pub type Coordinate = sweep.Coordinate
 pub type Point = sweep.Point
 pub type Move = sweep.Move
 pub type Footprint = sweep.Footprint
-pub type Reach = gantry.Reach
+pub type Reach = grid.Reach
 pub type Leg = detour.Leg
 pub const standard_margin = 5_000
 pub const margin_floor = 500
@@ -65,7 +65,7 @@ pub data Move { from: Point, to: Point }
 pub data Footprint { x: Coordinate, y: Coordinate, width: Length, depth: Length }
 pub fn Footprint.centered(width: Length, depth: Length) -> Footprint
 
-gantry.stet
+reach.stet (part of grid)
 pub data Reach { min_x: Coordinate, max_x: Coordinate, min_y: Coordinate, max_y: Coordinate }
 pub fn Reach.has(self, point: Point) -> Bool
 

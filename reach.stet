@@ -1,6 +1,7 @@
-// Where the gantry can go.
-
-import ./sweep { Coordinate, Point }
+// Where the gantry can go. This is a part of grid, and not a module of its own, because
+// `stet accept` records a type's module. If Reach moved, a lab that saves one couldn't release
+// until it accepted the change.
+part of grid
 
 // The rectangle that the gantry's position must stay in, edges included. It isn't a Footprint,
 // since that couldn't span every coordinate.
