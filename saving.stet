@@ -104,7 +104,17 @@ pub fn Deck.from_json(text: [u8]) -> Deck fails ReadError {
     if file.is_in(text) { succeeds == file.is_sound(floor: file.margin.value()) }
   }
 
-  Deck.from_json_shrinking(text, (_, _, _) => {})
+  claim every file: DeckFile {
+    if file.is_in(text) and succeeds { file.describes(result) }
+  }
+
+  file = DeckFile.decode(text)
+  deck = file.unshrunk_deck()
+  for entry in file.labware {
+    if entry.margin.value() < deck.margin { fail :margin_shrunk(entry.name) }
+  }
+
+  deck
 }
 
 // Reads a file that may have shrunk margins too. Pass `Deck.shrink_margin`, which a lab's build can
@@ -113,8 +123,8 @@ pub fn Deck.from_json_shrinking(
   text: [u8],
   shrink: fn(edit Deck, Str, Int) fails ShrinkError,
 ) -> Deck fails ReadError {
-  // What this does depends on `shrink`, so its claims are on its callers, here and in proved.stet.
-  file = json.decode_strict<DeckFile>(text) catch e { fail :malformed(e.path, "{e.reason}") }
+  // What this does depends on `shrink`, so its claims are on a caller in proved.stet.
+  file = DeckFile.decode(text)
   var deck = file.unshrunk_deck()
 
   // A caller could pass anything, so the proof tracks whether `shrink` has kept to the named item.
@@ -133,11 +143,16 @@ pub fn Deck.from_json_shrinking(
       spec is_well_behaved = is_well_behaved and deck.differs_only_above(entry.name, before)
     }
 
-    // With any other margin, this would be a different deck from the one in the file.
+    // A caller's own `shrink` may do nothing, or set another margin. Without this check, that would
+    // silently give a different deck from the one in the file.
     if deck.margin_for(entry.name) != margin { fail :margin_shrunk(entry.name) }
   }
 
   deck
+}
+
+fn DeckFile.decode(text: [u8]) -> DeckFile fails ReadError {
+  json.decode_strict<DeckFile>(text) catch e { fail :malformed(e.path, "{e.reason}") }
 }
 
 // Checks the file's names and margins, and makes its deck with nothing shrunk yet.

@@ -242,8 +242,9 @@ test "an item that's read with less than the deck's margin keeps it, and the bar
     == [:travel_at(199_000), :travel_at(158_000)]
 }
 
-test "a file is refused if the caller's own function fails, or sets another margin" {
+test "a file is refused if the caller's own function does nothing, fails or sets another margin" {
   text = file_of([block_with_margin(1_000)])
+  expect Deck.from_json_shrinking(text, (_, _, _) => {}) fails :margin_shrunk("block")
   expect Deck.from_json_shrinking(
     text,
     (_, _, _) => fail ShrinkError.below_floor,
