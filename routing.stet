@@ -186,7 +186,8 @@ proof fn widening_frees_no_point(deck: Deck, tool: Tool, point: Point) {
   }
 }
 
-// Even where several detours tie, a deck that's read back gets the one that the saved deck does.
+// This proves the law of the same name in proved.stet. The proof is here because it follows
+// `route_move` through `terrain_for` and `blockage`, which are private to this module.
 pub proof fn the_same_deck_is_routed_alike(a: Deck, b: Deck, tool: Tool, reach: Reach, move: Move) {
   require a.is_same_as(b)
 
