@@ -171,7 +171,7 @@ fn Trail.legs(self) -> List<Leg> {
 // Goes on to a neighboring stop, unless the leg would then be refused.
 //
 // The cost is counted afresh, so that the compiler sees that it fits without any claim. If a guard
-// needs one, `stet add` rejects each package that uses this one (test/ban.sh).
+// needs one, `stet add` rejects each package that uses this one (test/ban_same_scope.sh).
 fn Trail.step_to(self, stop: Stop, point: Point, course: Course) -> Trail? {
   here = @leg.move.to
   is_turn = stop.axis != @stop.axis
