@@ -20,15 +20,15 @@
    no way round only when no detour exists. The start is reported before the end.
 9. A route begins at my start and finishes at my end, its legs join up, and it never leaves my
    gantry's reach.
-10. A tool or a deck that I save reads back as the same tool or deck. A deck with a shrunk margin does
-    so only if I hand the marked function to the reader, and is refused otherwise, to keep rule 6.
+10. A tool or a deck that I save reads back unchanged. A deck with a shrunk margin does so only if I
+    hand the marked function to the reader, and is refused otherwise, to keep rule 6.
 11. A slip in my file never turns a loaded tool into an empty one. A tool is empty only if I said so.
     If I read it strictly, as README.md says, a stray load in its file never gives me an empty tool.
 12. A faulty file never gives me a deck.
 
 ## Other rules
 - A move that goes nowhere still clears what's beneath the tool.
-- Footprints may overlap, as a lid's does its plate's. Each height is measured from the deck.
+- Footprints may overlap, as a lid's does its plate's.
 - Names are compared exactly, so "block" and "Block" are two items.
 - For a name that no item has, `margin_for` gives the deck's own margin.
 - Any item's margin may be shrunk, however tall it is. A later call replaces an earlier one, and may

@@ -1,4 +1,4 @@
-// Saves a deck in a file, reads it back and plans a move on it. README.md shows this program.
+// Saves a deck in a file, reads it back and plans a move on it.
 import io
 import travelheight { Deck, Footprint, Labware, Move, Point, Tool }
 

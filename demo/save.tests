@@ -2,7 +2,7 @@ import system { FakeDisk, FakeLog, FakeStdout }
 
 with Fs, Disk, FileInfo, FileControl = FakeDisk.new()
 
-test "it saves the deck, and prints what README.md shows" {
+test "it saves the deck, and plans a move on the one that it reads back" {
   var stdout = FakeStdout.new()
   code = with Console = edit stdout, Log = FakeLog.new() { main() }
   expect code == 0
