@@ -14,7 +14,7 @@ pub data Leg { move: Move, height: Length }
 
 // Returns the shortest detour, with ties going to the fewest legs and then to the lowest, or none
 // if there's no detour at all.
-pub fn best_detour(terrain: Terrain, reach: Reach, move: Move) -> List<Leg>? {
+pub fn best_detour(take terrain: Terrain, reach: Reach, move: Move) -> List<Leg>? {
   proved require reach.has(move.from), reach.has(move.to), move.from != move.to
   claim if result is some(legs) { is_detour(terrain, reach, move, legs) }
   claim every rival: List<Leg> {
@@ -66,7 +66,8 @@ fn Search.new(take course: Course) -> Search {
 }
 
 // Takes out the cheapest trail to a stop that isn't settled, or returns none if there's none left.
-fn Search.take_next(edit self) -> Trail? {
+// It's inline because it runs once for every stop that's settled.
+inline fn Search.take_next(edit self) -> Trail? {
   proved require @findings().miss_nothing(@course)
   claim if result is some(trail) { @has_taken(trail) }
   claim every rival: List<Leg> {
@@ -88,7 +89,7 @@ fn Search.take_next(edit self) -> Trail? {
 }
 
 // Settles the trail's stop, and goes one step further from there in each direction.
-fn Search.settle(edit self, trail: Trail) {
+fn Search.settle(edit self, take trail: Trail) {
   proved require @has_taken(trail), trail.leg.move.to != @course.move.to
   claim @findings().miss_nothing(@course)
   claim 0 <= @stops_left() < (old self).stops_left()
@@ -103,12 +104,12 @@ fn Search.settle(edit self, trail: Trail) {
 }
 
 // What stays the same throughout one search. `start` is the stop at the move's start.
-type Course { terrain: read Terrain, reach: Reach, move: Move, grid: Grid, start: Stop }
+type Course { terrain: Terrain, reach: Reach, move: Move, grid: Grid, start: Stop }
   claim @grid.fits(@terrain, @reach) and @move.from != @move.to
   claim @grid.has_crossing(@move.from) and @grid.has_crossing(@move.to)
   claim @grid.has(@start) and @grid.point(@start) == @move.from
 
-fn Course.new(terrain: Terrain, reach: Reach, move: Move) -> Course {
+fn Course.new(take terrain: Terrain, reach: Reach, move: Move) -> Course {
   proved require reach.has(move.from), reach.has(move.to), move.from != move.to
 
   grid = Grid.new(terrain, reach, move)
